@@ -1,0 +1,63 @@
+// What the hand did: where the shower went, and how long it ran at each place. A stroke holds
+// nothing else, and everything that's drawn or advised is worked out from it.
+import json { Json }
+import ./family { Queue }
+import ./tank { Pints, full_tank }
+
+// The bed is the part of the packet that can be drawn on.
+pub const bed_width = 820
+pub const bed_height = 620
+
+// The distance from one step of a line to the next.
+pub const stride = 6.0
+
+// The hose reaches twice round the bed. Without a limit, a scribble could slow every frame.
+pub const max_steps = 1000
+
+pub table Spacing | label: Str  | steps_per_turn: Size | plant_scale: F64 {
+  lettering       | "Lettering" | 10                   | 0.62
+  border          | "Border"    | 21                   | 0.9
+  wreath          | "Wreath"    | 35                   | 1.1
+}
+
+pub Spacing is Json
+
+pub type BedX = Int where 0 <= it <= bed_width
+pub type BedY = Int where 0 <= it <= bed_height
+
+// `water` is what ran here, hot or cold. Past a tankful it makes no difference, and isn't counted.
+pub data Step is Json { x: BedX, y: BedY, water: Pints = 0 }
+
+pub type Line = List<Step> where 1 <= it.size <= max_steps
+
+pub data Stroke is Json { queue: Queue, spacing: Spacing, steps: Line }
+
+// The nearest place in the bed, so a line that strays outside runs along the edge.
+fn step_near(x: F64, y: F64) -> Step {
+  Step { x: x.round().to_int_clamped(0, bed_width), y: y.round().to_int_clamped(0, bed_height) }
+}
+
+pub fn Stroke.begin(queue: Queue, spacing: Spacing, x: F64, y: F64) -> Stroke {
+  Stroke { queue, spacing, steps: [step_near(x, y)] }
+}
+
+pub fn Stroke.last_step(self) -> Step { @steps[@steps.size - 1] }
+
+pub fn Stroke.is_out_of_hose(self) -> Bool { @steps.size == max_steps }
+
+// Walks toward a point in even strides, however many events the pointer sent on the way there.
+pub fn Stroke.move_to(edit self, x: F64, y: F64) {
+  target = step_near(x, y)
+  while not @is_out_of_hose() {
+    last = @last_step()
+    (dx, dy) = (F64(target.x - last.x), F64(target.y - last.y))
+    strides = dx.hypot(dy) / stride
+    if strides < 1.0 { return }
+    @steps.push(step_near(F64(last.x) + dx / strides, F64(last.y) + dy / strides))
+  }
+}
+
+pub fn Stroke.run_water(edit self, pints: Size) {
+  last = @steps.size - 1
+  @steps[last].water = min(@steps[last].water + pints, full_tank)
+}
