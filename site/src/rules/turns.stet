@@ -1,0 +1,80 @@
+// Divides a stroke's line and its one tank among the six relatives.
+import ./family { Relative, family_size }
+import ./stroke { Stroke }
+import ./tank { Pints, full_tank, share_out }
+
+// Stepping under the shower takes this much, so even the quickest flick wets everyone.
+pub const rinse = 4
+
+// The bather has the steps `from..to`, and uses `pints` of the hot water that was left for them. If
+// the line ended before their turn, they have no steps, and take their rinse where it stopped.
+pub data Turn { bather: Relative, from: Size, to: Size, pints: Pints }
+
+// The first step of the turn at this place in the queue. The last bather has nobody waiting, and so
+// has all the rest of the line.
+fn first_step(stroke: Stroke, place: Size) -> Size {
+  if place >= family_size { return stroke.steps.size }
+  min(place * stroke.spacing.steps_per_turn, stroke.steps.size)
+}
+
+// The water that runs during a turn, hot or cold.
+fn demand(stroke: Stroke, place: Size) -> Pints {
+  steps = stroke.steps[first_step(stroke, place)..first_step(stroke, place + 1)]
+  min(rinse + steps.sum(step => Int(step.water)), full_tank)
+}
+
+pub fn turns_of(stroke: Stroke) -> List<Turn> {
+  // Nobody skips a turn, or goes out of order.
+  claim result.size == family_size
+  claim every i in 0..family_size { result[i].bather == stroke.queue[i] }
+  claim every relative: Relative { result.any(turn => turn.bather == relative) }
+
+  // Every step of the line is in exactly one turn.
+  claim result[0].from == 0 and result[family_size - 1].to == stroke.steps.size
+  claim every turn in result { turn.from <= turn.to <= stroke.steps.size }
+  claim every i in 1..family_size { result[i].from == result[i - 1].to }
+
+  // All the water that runs in a turn is hot, unless those ahead have left too little.
+  claim every i, turn in result {
+    turn.pints == min(
+      rinse + stroke.steps[turn.from..turn.to].sum(step => Int(step.water)),
+      full_tank - pints_used(result[..i]),
+    )
+  }
+
+  // No stroke gets more than one tank, and nobody freezes while there's hot water in it.
+  claim pints_used(result) <= full_tank
+  claim every i, turn in result { (turn.pints == 0) == (pints_used(result[..i]) == full_tank) }
+
+  var turns = List<Turn>(), left: Pints = full_tank
+  for place, bather in stroke.queue {
+    pints = min(demand(stroke, place), left)
+    left -= pints
+    (from, to) = (first_step(stroke, place), first_step(stroke, place + 1))
+    turns.push(Turn { bather, from, to, pints })
+  }
+
+  turns
+}
+
+pub fn pints_used(turns: [Turn]) -> Int { turns.sum(turn => Int(turn.pints)) }
+
+// The place in the queue of whoever is under the shower at the end of the line.
+pub fn current_place(stroke: Stroke) -> Size {
+  min((stroke.steps.size - 1) / stroke.spacing.steps_per_turn, family_size - 1)
+}
+
+// How much of a turn's hot water fell at each of its steps, after the rinse.
+pub fn warmth_by_step(stroke: Stroke, turn: Turn) -> List<Pints> {
+  share_out(max(turn.pints - rinse, 0), stroke.steps[turn.from..turn.to].map(step => step.water))
+}
+
+// How a plant comes up. An equal share of the tank is 40 pints.
+pub type Condition = frozen | modest | flourishing | steaming
+
+pub table condition_after(pints: Pints) -> Condition {
+  0       => :frozen
+  1..=34  => :modest
+  35..=69 => :flourishing
+  else    => :steaming
+}
