@@ -20,3 +20,5 @@ pub type Queue = List<Relative>
     "must have each relative once"
 
 pub const usual_queue: Queue = [:grandmother, :teenager, :mother, :father, :baby, :uncle]
+
+pub fn Relative.in_sentence(self) -> Text { @title.replace("The ", "the ") }

@@ -1,5 +1,6 @@
 // Strokes for other tests to use.
 import ./family { Queue, usual_queue }
+import ./packet { Packet }
 import ./stroke { Stroke }
 
 // A straight border, with a pause for this many pints in the middle of each turn. The line ends at
@@ -12,4 +13,8 @@ pub fn border_with_pauses(pauses: [Int], queue: Queue = usual_queue) -> Stroke {
   }
 
   stroke
+}
+
+pub fn packet_of(strokes: [Stroke]) -> Packet {
+  Packet { strokes: strokes.map(stroke => Frozen.of(stroke)) }
 }
