@@ -17,10 +17,42 @@
 /* The packet is as large as it can be while all of it is in the window. */
 .bathroom {
   display: grid;
-  grid-template-columns: minmax(0, max(30rem, (100dvh - 1.5rem) * 900 / 1050));
+  grid-template-columns: 16.5rem minmax(0, max(30rem, (100dvh - 1.5rem) * 900 / 1050)) 16.5rem;
+  align-items: center;
+  gap: 1.25rem;
   place-content: center;
   min-height: 100dvh;
   padding: 0.75rem;
   background: #1d4438 url(./tiles.svg);
   color: var(--ink);
+}
+
+/* The panels on either side are labels, printed like the packet. */
+.label {
+  display: grid;
+  gap: 0.5rem;
+  padding: 1rem;
+  background: var(--paper);
+  outline: 3px double var(--red);
+  outline-offset: -8px;
+  box-shadow: 0 2px 4px #0006, 0 8px 24px #0006;
+}
+
+.label h2 {
+  margin: 0;
+  color: var(--red);
+  font-size: 1rem;
+  font-weight: bold;
+  letter-spacing: 0.16em;
+  text-align: center;
+  text-transform: uppercase;
+}
+
+.hint {
+  margin: 0;
+  font-size: 0.9rem;
+  font-style: italic;
+  line-height: 1.25;
+  text-align: center;
+  text-wrap: balance;
 }

@@ -4,6 +4,7 @@ import math { pi }
 import ../rules/advice { Advice }
 import ../rules/point { Point }
 import ../rules/stroke { bed_height, bed_width }
+import ./faces { draw_face }
 import ./ink { Pen }
 import ./lettering { draw_pipework }
 
@@ -91,6 +92,7 @@ fn draw_advice(pen: Pen, advice: Advice) {
   ink.print(pen, advice.headline, Point(middle, 891.0), "italic bold 28px", ink.red, 800.0)
   for i, note in advice.notes {
     at = Point(72.0 + 410.0 * F64(i / 3), 917.0 + 30.0 * F64(i % 3))
+    draw_face(pen, note.relative, at + Point(0.0, 1.0), 0.48)
     ink.print(pen, note.text, at + Point(24.0, 6.0), "20px", ink.black, 355.0, align: :left)
   }
 

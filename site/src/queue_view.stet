@@ -1,0 +1,48 @@
+// The queue for the shower, which can be put in another order.
+import browser
+import icons { Icon }
+import extra/sortable { Sortable }
+import ./art/faces { draw_standing }
+import ./rules/family { Relative }
+import ./rules/point { Point }
+import ./settings
+
+pub view QueueView() {
+  <section class="label queue" aria-label="The queue">
+    <h2>"The Queue"</h2>
+    <p class="hint">"The top one goes in first. Drag to reorder."</p>
+    <Sortable
+      items={settings.queue}
+      id={relative => relative}
+      name={relative => relative.title}
+      label="Order of bathing"
+      on.move={settings.reorder(value)}
+    >
+      view row(relative) { <Bather relative={relative}/> }
+    </Sortable>
+    <button on.click={settings.send_first_to_back()}>
+      <Icon name={icons.corner_left_down}/>"Send the first to the back"
+    </button>
+  </section>
+}
+
+view Bather(relative: Relative) {
+  <div class="bather">
+    <canvas
+      width="120"
+      height="204"
+      aria-hidden="true"
+      on.mount={paint_portrait(element, relative)}
+    ></canvas>
+    <div>
+      <strong>{relative.title}</strong>
+      <span>{relative.plant}</span>
+      <i lang="la">{relative.latin}</i>
+    </div>
+  </div>
+}
+
+fn paint_portrait(canvas: HTMLCanvasElement, relative: Relative) {
+  pen = canvas.get_context("2d") else return
+  draw_standing(pen, relative, Point(60.0, 200.0), 1.72)
+}

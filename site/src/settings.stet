@@ -1,0 +1,15 @@
+// How the next stroke will be sown. A stroke takes its own copy of these when it begins.
+import extra/sortable { Move }
+import ./rules/family { Queue, Relative, usual_queue }
+
+pub var queue: Queue = usual_queue
+
+pub fn reorder(move: Move<Relative>) {
+  var order: List<Relative> = @queue
+  move.apply(edit order, relative => relative)
+  @queue = Queue.of(order) else panic("a move keeps every row")
+}
+
+pub fn send_first_to_back() {
+  @queue = Queue.of(@queue[1..] + @queue[..1]) else panic("nobody has left the queue")
+}
