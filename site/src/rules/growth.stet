@@ -1,0 +1,160 @@
+// Lays out the six plants of a stroke: where each stem runs, how well it grows at each place, and
+// where the face goes. What they look like is left to the files in art/.
+import math { pi, tau }
+import ./family { Relative, family_size }
+import ./point { Point }
+import ./stroke { Stroke, bed_height, bed_width, stride }
+import ./tank { Pints, full_tank }
+import ./turns {
+  Condition, Turn, condition_after, current_place, pints_used, rinse, turns_of, warmth_by_step,
+}
+
+// Half the distance that's kept between two faces, at a scale of 1.
+const face_room = 25.0
+
+// Warmth that falls on one step also feeds the stem for this many steps each way.
+const soak_distance = 8
+
+// Leaves begin to turn blue when the tank is down to this many pints.
+const tepid_pints = 24
+
+// Vigor and chill run from 0 to 1. A whole tank gives a vigor of 1, and an empty one a chill of 1.
+pub data Node { at: Point, heading: F64, vigor: F64, chill: F64 }
+
+pub fn Node.is_frozen(self) -> Bool { @chill == 1.0 }
+
+// The face is joined to the stem at `neck`. `vigor` and `chill` are those of the bloom around it.
+pub data Plant {
+  relative: Relative,
+  condition: Condition,
+  stem: List<Node>,
+  neck: Point,
+  face: Point,
+  vigor: F64,
+  chill: F64,
+  scale: F64,
+}
+
+pub fn Plant.bloom_radius(self) -> F64 { (33.0 + 105.0 * @vigor) * @scale }
+
+pub fn grow(stroke: Stroke) -> List<Plant> {
+  turns = turns_of(stroke)
+  var plants = List<Plant>()
+  for place, turn in turns {
+    plants.push(grow_one(stroke, turn, full_tank - pints_used(turns[..place]), plants))
+  }
+
+  plants
+}
+
+fn grow_one(stroke: Stroke, turn: Turn, hot: Int, ahead: [Plant]) -> Plant {
+  scale = stroke.spacing.plant_scale
+  (vigor, chill) = (vigor_from(F64(turn.pints)), chill_at(hot))
+  warmth = warmth_by_step(stroke, turn)
+  is_on_line = turn.from < turn.to
+  neck = position(stroke, turn.from + center_of(warmth))
+  face = find_room(if is_on_line { neck } else { place_in_posy(stroke, ahead) }, ahead, scale)
+  stem = if is_on_line {
+    stem_on_line(stroke, turn.from, warmth, hot)
+  } else {
+    sprig(neck, face, chill)
+  }
+
+  Plant {
+    relative: turn.bather,
+    condition: condition_after(turn.pints),
+    stem,
+    neck,
+    face,
+    vigor,
+    chill,
+    scale,
+  }
+}
+
+fn vigor_from(pints: F64) -> F64 { (pints / F64(full_tank)).pow(0.7) }
+
+pub fn chill_at(hot: Int) -> F64 { 1.0 - F64(hot.clamp(0, tepid_pints)) / F64(tepid_pints) }
+
+// A step's place, averaged with its neighbors' to take out the shake of the hand. The ends of the
+// line stand in for any steps beyond them.
+pub fn position(stroke: Stroke, index: Int) -> Point {
+  var total = Point {}
+  for near in index - 1..=index + 1 {
+    step = stroke.steps[near.clamp(0, stroke.steps.size - 1)]
+    total += Point(F64(step.x), F64(step.y))
+  }
+
+  total / 3.0
+}
+
+// A line that has gone nowhere grows upward.
+fn heading_at(stroke: Stroke, index: Int) -> F64 {
+  travel = position(stroke, index + 2) - position(stroke, index - 2)
+  if travel.length() == 0.0 { -pi / 2.0 } else { travel.angle() }
+}
+
+fn stem_on_line(stroke: Stroke, from: Int, warmth: [Pints], hot: Int) -> List<Node> {
+  var stem = List<Node>(), left = hot - rinse
+  for i, pints in warmth {
+    (at, heading) = (position(stroke, from + i), heading_at(stroke, from + i))
+    stem.push(Node { at, heading, vigor: vigor_from(soaked_up(warmth, i)), chill: chill_at(left) })
+    left -= pints
+  }
+
+  stem
+}
+
+fn soaked_up(warmth: [Pints], index: Int) -> F64 {
+  var total = 0
+  for near in max(index - soak_distance, 0)..min(index + soak_distance, warmth.size) {
+    total += warmth[near] * (soak_distance - (near - index).abs())
+  }
+
+  F64(total) / F64(soak_distance)
+}
+
+// The middle of a stretch, pulled strongly toward wherever the shower lingered.
+fn center_of(warmth: [Pints]) -> Int {
+  var moment = 0, weight = 0
+  for i, pints in warmth {
+    pull = 4 + pints * pints
+    moment += i * pull
+    weight += pull
+  }
+
+  if weight == 0 { 0 } else { (moment + weight / 2) / weight }
+}
+
+// Those who were still waiting when the line ended fan out from its tip, clear of the last bloom.
+fn place_in_posy(stroke: Stroke, ahead: [Plant]) -> Point {
+  (last_on_line, tip) = (current_place(stroke), stroke.steps.size - 1)
+  from_middle = F64(ahead.size) - F64(last_on_line + family_size) / 2.0
+  reach = ahead[last_on_line].bloom_radius() + face_room * stroke.spacing.plant_scale
+  position(stroke, tip) + Point.polar(heading_at(stroke, tip) + from_middle * 1.05, reach)
+}
+
+fn sprig(from: Point, to: Point, chill: F64) -> List<Node> {
+  span = to - from
+  count = (span.length() / stride).to_int_clamped(1, 100)
+  List.filled_by(count + 1, i => Node {
+    at: from + span * (F64(i) / F64(count)),
+    heading: span.angle(),
+    vigor: 0.0,
+    chill,
+  })
+}
+
+// The nearest place to `wanted` where a face is inside the bed, and hides none of those ahead.
+fn find_room(wanted: Point, ahead: [Plant], scale: F64) -> Point {
+  room = face_room * scale
+  for distance in 0..bed_height by 3 {
+    for direction in 0..16 {
+      at = wanted + Point.polar(F64(direction) * tau / 16.0, F64(distance))
+      is_inside = room <= at.x <= F64(bed_width) - room and room <= at.y <= F64(bed_height) - room
+      if is_inside and ahead.all(plant => (plant.face - at).length() >= 2.0 * room) { return at }
+    }
+  }
+
+  panic("five faces can't fill the bed")
+}

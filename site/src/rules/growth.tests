@@ -1,0 +1,48 @@
+import ./family { usual_queue }
+import ./samples { border_with_pauses }
+import ./stroke { Spacing }
+
+test "lingering makes a huge bloom just there, and frozen twigs of everyone behind" {
+  var stroke = border_with_pauses([0])
+  stroke.move_to(168.0, 300.0)
+  stroke.run_water(240)
+  stroke.move_to(790.0, 300.0)
+  [rose, vine, ..] = grow(stroke) else panic("there are six")
+  expect vine.face == Point(168.0, 300.0) and vine.condition == :steaming
+  expect vine.bloom_radius() > 3.0 * rose.bloom_radius()
+  expect rose.face == Point(90.0, 300.0) and rose.stem.all(node => node.chill == 0.0)
+  expect vine.stem.find_where(node => node.is_frozen()) == 3
+  for plant in grow(stroke)[2..] {
+    expect plant.condition == :frozen and plant.stem.all(node => node.is_frozen())
+  }
+}
+
+test "a tap makes a posy of six green sprigs" {
+  plants = grow(Stroke.begin(usual_queue, :border, 400.0, 300.0))
+  expect plants.map(plant => plant.relative) == usual_queue
+  expect plants.all(plant => plant.condition == :modest and plant.chill == 0.0)
+  expect plants.all(plant => (plant.face - Point(400.0, 300.0)).length() < 70.0)
+}
+
+test "however cramped the line, everyone has a stem and a face that can be seen" (
+  spacing: Spacing,
+  is_far_corner: Bool,
+  moves: List<(i8, i8, u8)>,
+) {
+  corner = if is_far_corner { Point(820.0, 620.0) } else { Point {} }
+  var stroke = Stroke.begin(usual_queue, spacing, corner.x, corner.y)
+  for (x, y, pause) in moves {
+    stroke.move_to(corner.x + F64(x), corner.y + F64(y))
+    stroke.run_water(pause)
+  }
+
+  plants = grow(stroke)
+  head_radius = 20.0 * spacing.plant_scale
+  expect plants.map(plant => plant.relative) == usual_queue
+  for i, plant in plants {
+    expect not plant.stem.is_empty()
+    expect head_radius < plant.face.x < 820.0 - head_radius
+    expect head_radius < plant.face.y < 620.0 - head_radius
+    expect plants[..i].all(other => (other.face - plant.face).length() > 2.0 * head_radius)
+  }
+}
