@@ -5,10 +5,10 @@
   box-shadow: 0 2px 4px #0006, 0 14px 40px #0008;
 }
 
-canvas {
+#bed {
   position: absolute;
-  inset: 0;
-  width: 100%;
-  height: 100%;
-  pointer-events: none;
+  cursor: crosshair;
+  touch-action: none;
+  -webkit-user-select: none;
+  user-select: none;
 }

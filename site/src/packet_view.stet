@@ -1,39 +1,29 @@
-// The packet on the screen.
-import browser
-import ./art/ink { Pen }
-import ./art/paper { draw_paper, packet_size }
-import ./rules/advice { advice_for }
-import ./rules/packet { Packet }
-
-// How many of the screen's own pixels the packet spans, so that its lines are sharp.
-var pixel_width = 0.0
-
-fn watch_width(element: HTMLElement) {
-  ResizeObserver(_ => {
-    @pixel_width = (element.get_bounding_client_rect().width * window.device_pixel_ratio).round()
-  }).observe(element)
-}
-
-// Wipes a canvas, and returns a pen that draws on it in the packet's coordinates.
-fn fresh_pen(canvas: HTMLCanvasElement, width: F64) -> Pen? {
-  scale = width / packet_size.x
-  canvas.width = width
-  canvas.height = (packet_size.y * scale).round()
-  pen = try canvas.get_context("2d")
-  pen.scale(scale, scale)
-  pen
-}
-
-task paint_paper {
-  restart on @pixel_width
-
-  await next_draw()
-  canvas = document.element("canvas#paper")
-  draw_paper(fresh_pen(canvas, @pixel_width) else return, advice_for(Packet {}))
-}
+// The packet on the screen, and the bed in it that takes the pointer.
+import ./art/paper { bed_corner, bed_size, packet_size }
+import ./layers { Layers }
+import ./rules/point { Point }
+import ./shower
 
 pub view PacketView() {
-  <div class="packet" on.mount={watch_width(element)}>
-    <canvas id="paper" aria-hidden="true"></canvas>
+  <div class="packet">
+    <Layers/>
+    <Bed/>
   </div>
 }
+
+view Bed() {
+  <div
+    id="bed"
+    style.left="{100.0 * bed_corner.x / packet_size.x}%"
+    style.top="{100.0 * bed_corner.y / packet_size.y}%"
+    style.width="{100.0 * bed_size.x / packet_size.x}%"
+    style.height="{100.0 * bed_size.y / packet_size.y}%"
+    on.pointerdown={if event.button == 0 { shower.turn_on(:pointer(event.id), in_bed(event)) }}
+    on.pointermove={shower.move(:pointer(event.id), in_bed(event))}
+    on.pointerup={shower.turn_off(:pointer(event.id))}
+    on.pointercancel={shower.turn_off(:pointer(event.id))}
+    on.contextmenu={event.prevent_default()}
+  ></div>
+}
+
+fn in_bed(event: PointerEvent) -> Point { Point(event.x, event.y) * (bed_size.x / event.width) }

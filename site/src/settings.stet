@@ -1,8 +1,10 @@
 // How the next stroke will be sown. A stroke takes its own copy of these when it begins.
 import extra/sortable { Move }
 import ./rules/family { Queue, Relative, usual_queue }
+import ./rules/stroke { Spacing }
 
 pub var queue: Queue = usual_queue
+pub var spacing = Spacing.border
 
 pub fn reorder(move: Move<Relative>) {
   var order: List<Relative> = @queue

@@ -1,0 +1,46 @@
+// What comes up in cold water. There isn't a curve in any of it.
+import math { pi }
+import ../rules/growth { Node, Plant }
+import ./brush { Brush, path_through, scatter, side }
+import ./ink { Pen }
+
+const bark = 0x707070
+const ice = 0xf4f4f4
+
+pub fn draw_twigs(pen: Pen, plant: Plant) {
+  first_frozen = plant.stem.find_where(node => node.is_frozen()) else return
+  joints = joints_of(plant.stem[max(first_frozen - 1, 0)..])
+  brush = Brush.dip(pen, 1.0)
+  for i, joint in joints {
+    size = (22.0 + 14.0 * scatter(i)) * plant.scale
+    brush.part(
+      joint.at,
+      pi / 2.0,
+      size * scatter(i + 50),
+      () => brush.shape("M0-14L100 0L0 14Z", ice),
+    )
+    brush.part(joint.at, joint.heading + side(i) * pi / 3.0, size, () => draw_twig(brush))
+  }
+
+  branch = path_through(joints.map(joint => joint.at))
+  brush.tube(branch, bark, 3.4 * plant.scale)
+  brush.line(branch, ice, 0.9 * plant.scale)
+}
+
+// A frozen stem bends only at every third node.
+fn joints_of(stem: [Node]) -> List<Node> {
+  stem.chunks(3).map(nodes => nodes[0]) + stem[stem.size - 1..]
+}
+
+fn draw_twig(brush: Brush) { brush.tube("M0 0H100M42 0l18-30M62 0l16 26", bark, 6.0) }
+
+// In place of a bloom, the face gets six spokes, like a snowflake.
+pub fn draw_frozen_bloom(pen: Pen, plant: Plant) {
+  brush = Brush.dip(pen, 1.0)
+  brush.part(
+    plant.face,
+    0.0,
+    plant.bloom_radius(),
+    () => brush.whorl(6, 115.0, () => draw_twig(brush)),
+  )
+}

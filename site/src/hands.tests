@@ -1,0 +1,46 @@
+// Ways for the page tests to draw and to look, in the bed's own coordinates.
+import test_tabs { BrowserTab, TestColor, css, open_tab, wait }
+
+// At this rate, each frame runs exactly five pints.
+pub fn open_packet() -> BrowserTab {
+  tab = open_tab("/")
+  tab.set_frame_rate(10)
+  tab
+}
+
+fn zoom(tab: BrowserTab) -> F64 { tab.bounding_box(css("#bed")).width / 820.0 }
+
+pub fn move_to(tab: BrowserTab, x: F64, y: F64) {
+  scale = zoom(tab)
+  tab.point_at(css("#bed"), x * scale, y * scale)
+}
+
+pub fn press_at(tab: BrowserTab, x: F64, y: F64) {
+  move_to(tab, x, y)
+  tab.pointer_down()
+}
+
+// Where the face at this place in the queue comes up, in a border that `sow_border` draws.
+pub fn face_x(place: Int) -> F64 { 90.0 + 126.0 * F64(place) }
+
+// Draws from left to right in no time at all, but for a pause in the middle of one turn.
+pub fn sow_border(tab: BrowserTab, y: F64, pause: Duration = 0s, place: Int = 0) {
+  press_at(tab, 30.0, y)
+  move_to(tab, face_x(place), y)
+  wait(pause)
+  move_to(tab, 782.0, y)
+  tab.pointer_up()
+}
+
+pub fn color_in_bed(tab: BrowserTab, x: F64, y: F64, layer: Str = "#plants") -> TestColor {
+  scale = zoom(tab)
+  tab.color_at(css(layer), (40.0 + x) * scale, (206.0 + y) * scale)
+}
+
+pub fn is_painted(tab: BrowserTab, x: F64, y: F64, layer: Str = "#plants") -> Bool {
+  color_in_bed(tab, x, y, layer: layer).a > 0
+}
+
+pub fn is_blue(color: TestColor) -> Bool { color.b > color.g + 15 and color.g > color.r }
+
+pub fn is_green(color: TestColor) -> Bool { color.g > color.r and color.g > color.b }
