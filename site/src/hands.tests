@@ -2,8 +2,8 @@
 import test_tabs { BrowserTab, TestColor, css, open_tab, wait }
 
 // At this rate, each frame runs exactly five pints.
-pub fn open_packet() -> BrowserTab {
-  tab = open_tab("/")
+pub fn open_packet(browser: Str = "tab") -> BrowserTab {
+  tab = open_tab("/", browser: browser)
   tab.set_frame_rate(10)
   tab
 }

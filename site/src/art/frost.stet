@@ -1,8 +1,10 @@
 // What comes up in cold water. There isn't a curve in any of it.
 import math { pi }
 import ../rules/growth { Node, Plant }
+import ../rules/point { Point }
 import ./brush { Brush, path_through, scatter, side }
 import ./ink { Pen }
+import ./leaves { draw_leaf }
 
 const bark = 0x707070
 const ice = 0xf4f4f4
@@ -34,13 +36,14 @@ fn joints_of(stem: [Node]) -> List<Node> {
 
 fn draw_twig(brush: Brush) { brush.tube("M0 0H100M42 0l18-30M62 0l16 26", bark, 6.0) }
 
-// In place of a bloom, the face gets six spokes, like a snowflake.
+// In place of a bloom, the face gets six spokes like a snowflake's. Each keeps one pinched leaf.
 pub fn draw_frozen_bloom(pen: Pen, plant: Plant) {
   brush = Brush.dip(pen, 1.0)
-  brush.part(
-    plant.face,
-    0.0,
-    plant.bloom_radius(),
-    () => brush.whorl(6, 115.0, () => draw_twig(brush)),
-  )
+  brush.tube(path_through([plant.neck, plant.face]), bark, 3.4 * plant.scale)
+  for spoke in 0..6 {
+    brush.part(plant.face, (F64(spoke) + 0.5) * pi / 3.0, plant.bloom_radius(), () => {
+      brush.tube("M0 0H110M72 0l20-24M72 0l20 24", bark, 6.0)
+      brush.part(Point(98.0, 0.0), 0.0, 46.0, () => draw_leaf(brush, plant.relative))
+    })
+  }
 }

@@ -1,0 +1,29 @@
+// What the plants look like on the page.
+import test_tabs { TestColor }
+import ./hands { color_in_bed, face_x, is_painted, open_packet, sow_border }
+
+with test_tabs
+
+fn hex(color: TestColor) -> Text { "{color.r.hex(2)}{color.g.hex(2)}{color.b.hex(2)}" }
+
+test "only the one who lingers grows huge" {
+  tab = open_packet()
+  sow_border(tab, 300.0, pause: 5s, place: 2)
+  expect hex(color_in_bed(tab, face_x(2) + 8.0, 222.0)) == "f8cd3c"  // It's a sunflower's petal.
+  expect not is_painted(tab, face_x(5), 222.0) and not is_painted(tab, 30.0, 222.0)
+}
+
+test "all six have the same face when they're frozen as when they're warm" {
+  (mild, cold) = (open_packet(browser: "mild"), open_packet(browser: "cold"))
+  sow_border(mild, 300.0)
+  sow_border(cold, 300.0, pause: 6s)
+  var faces = Set<List<Text>>()
+  for place in 0..6 {
+    features = [(-7.0, 300.0), (7.0, 300.0), (0.0, 288.0), (0.0, 312.0), (11.0, 306.0)]
+    face = features.map(((x, y)) => hex(color_in_bed(mild, face_x(place) + x, y)))
+    expect features.map(((x, y)) => hex(color_in_bed(cold, face_x(place) + x, y))) == face
+    faces.add(face)
+  }
+
+  expect faces.size == 6
+}
