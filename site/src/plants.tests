@@ -8,7 +8,7 @@ fn hex(color: TestColor) -> Text { "{color.r.hex(2)}{color.g.hex(2)}{color.b.hex
 
 test "only the one who lingers grows huge" {
   tab = open_packet()
-  sow_border(tab, 300.0, pause: 5s, place: 2)
+  sow_border(tab, 300.0, pause: 6s, place: 2)
   expect hex(color_in_bed(tab, face_x(2) + 8.0, 222.0)) == "f8cd3c"  // It's a sunflower's petal.
   expect not is_painted(tab, face_x(5), 222.0) and not is_painted(tab, 30.0, 222.0)
 }
@@ -26,4 +26,12 @@ test "all six have the same face when they're frozen as when they're warm" {
   }
 
   expect faces.size == 6
+}
+
+test "a long shower sends out shoots well beyond the bloom, and leaves steam over it" {
+  tab = open_packet()
+  sow_border(tab, 400.0, pause: 6s, place: 2)
+  expect [200.0, 250.0, 300.0, 350.0, 400.0, 450.0].any(x => is_painted(tab, x, 560.0))
+  steam = color_in_bed(tab, face_x(2), 256.0)
+  expect min(steam.r, min(steam.g, steam.b)) > 220
 }

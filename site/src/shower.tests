@@ -18,7 +18,7 @@ test "Escape abandons a stroke, and the rest of the drag draws nothing" {
   tab = open_packet()
   press_at(tab, 100.0, 300.0)
   move_to(tab, 400.0, 300.0)
-  wait(200ms)
+  wait(1s)
   expect is_painted(tab, 200.0, 300.0, layer: "#spray")
   tab.press("escape")
   move_to(tab, 700.0, 300.0)

@@ -19,7 +19,10 @@ pub fn draw_flower(brush: Brush, relative: Relative) {
 
 // The great bloom that has the face in the middle of it.
 pub fn draw_bloom(brush: Brush, relative: Relative) {
-  brush.whorl(7, 128.0, twist: 0.2, () => draw_leaf(brush, relative))
+  brush.whorl(9, 100.0, twist: 0.2, () => {
+    brush.part(Point(58.0, 0.0), 0.2, 76.0, () => draw_leaf(brush, relative))
+  })
+
   match relative {
     :grandmother | :teenager | :mother | :uncle => draw_flower(brush, relative)
     :father => for angle in [-2.1, 2.1, -1.4, 1.4, -0.7, 0.7, 0.0] {
@@ -66,6 +69,7 @@ fn draw_morning_glory(brush: Brush) {
     brush.shape("M0 0L74-54Q98-36 102 0Q98 36 74 54Z", 0x8a4bb0)
     brush.wash("M0 0L54-38Q72-22 74 0Q72 22 54 38Z", 0xb37fd0)
     brush.wash("M0 0L34-16L100 0L34 16Z", 0xc73f8e)
+    brush.line("M40-17L86-30M40 17L86 30M56-11L92-15M56 11L92 15", 0xd9b8ea, 1.0)
   })
 
   brush.whorl(5, 100.0, () => brush.wash("M-2 0L26-21L56 0L26 21Z", 0xfdf3f0))

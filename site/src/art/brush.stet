@@ -8,7 +8,7 @@ pub type Brush { pen: Pen, chill: F64 }
 
 // Also sets the pen's outline, so use only the latest brush.
 pub fn Brush.dip(pen: Pen, chill: F64) -> Brush {
-  ink.set_outline(pen, chilled(0x2b2a1c, chill), 1.0)
+  ink.set_outline(pen, chilled(0x2b2a1c, chill), 0.75)
   Brush { pen, chill }
 }
 

@@ -4,7 +4,7 @@ import ./brush { Brush, path_through, scatter, side }
 import ./ink { Pen }
 import ./leaves { draw_leaf }
 
-const stem_green = 0x5f8a3a
+pub const stem_green = 0x5f8a3a
 
 pub fn draw_stem(pen: Pen, plant: Plant) {
   living = plant.stem.filter(node => not node.is_frozen())

@@ -7,8 +7,12 @@ import ./faces { draw_face }
 import ./foliage { draw_stem }
 import ./frost { draw_frozen_bloom, draw_twigs }
 import ./ink { Pen }
+import ./shoots { draw_shoots }
+import ./steam { draw_steam }
 
 pub fn draw_plants(pen: Pen, plants: [Plant]) {
+  for plant in plants { draw_shoots(pen, plant) }
+
   // The largest go at the back, where they can't smother the rest.
   for plant in plants.sorted_by(plant => -plant.vigor) {
     draw_stem(pen, plant)
@@ -18,6 +22,10 @@ pub fn draw_plants(pen: Pen, plants: [Plant]) {
     } else {
       draw_living_bloom(pen, plant)
     }
+  }
+
+  for plant in plants {
+    if plant.condition == :steaming { draw_steam(pen, plant) }
   }
 
   for plant in plants { draw_face(pen, plant.relative, plant.face, plant.scale) }

@@ -33,9 +33,11 @@ pub data Plant {
   vigor: F64,
   chill: F64,
   scale: F64,
+  // Plants differ in their details by where the stroke began.
+  seed: Int,
 }
 
-pub fn Plant.bloom_radius(self) -> F64 { (33.0 + 105.0 * @vigor) * @scale }
+pub fn Plant.bloom_radius(self) -> F64 { (29.0 + 86.0 * @vigor) * @scale }
 
 pub fn grow(stroke: Stroke) -> List<Plant> {
   turns = turns_of(stroke)
@@ -69,6 +71,7 @@ fn grow_one(stroke: Stroke, turn: Turn, hot: Int, ahead: [Plant]) -> Plant {
     vigor,
     chill,
     scale,
+    seed: stroke.steps[0].x + 3 * stroke.steps[0].y + 17 * ahead.size,
   }
 }
 
