@@ -1,4 +1,5 @@
-canvas {
+.layers,
+.layers :global(canvas) {
   position: absolute;
   inset: 0;
   width: 100%;

@@ -1,37 +1,35 @@
-// Draws the plants of one stroke in layers, so that nobody's leaves hide anybody's face.
+// Puts the plants of one stroke together.
 import math { pi }
-import ../rules/growth { Plant }
+import ../rules/growth { Plant, grow }
+import ../rules/stroke { Stroke }
 import ./blooms { draw_bloom }
 import ./brush { Brush }
 import ./faces { draw_face }
 import ./foliage { draw_stem }
 import ./frost { draw_frozen_bloom, draw_twigs }
 import ./ink { Pen }
+import ./paper { in_bed }
 import ./shoots { draw_shoots }
 import ./steam { draw_steam }
 
-pub fn draw_plants(pen: Pen, plants: [Plant]) {
-  for plant in plants { draw_shoots(pen, plant) }
+pub fn draw_stroke(pen: Pen, stroke: Stroke) {
+  in_bed(pen, () => stack_plants(pen, grow(stroke), plant => draw_plant(pen, plant)))
+}
 
-  // The largest go at the back, where they can't smother the rest.
-  for plant in plants.sorted_by(plant => -plant.vigor) {
-    draw_stem(pen, plant)
-    draw_twigs(pen, plant)
-    if plant.condition == :frozen {
-      draw_frozen_bloom(pen, plant)
-    } else {
-      draw_living_bloom(pen, plant)
-    }
-  }
-
-  for plant in plants {
-    if plant.condition == :steaming { draw_steam(pen, plant) }
-  }
-
+// The largest plants go at the back, and all the faces in front, so that nobody is smothered.
+pub fn stack_plants(pen: Pen, plants: [Plant], draw: fn(Plant)) {
+  for plant in plants.sorted_by(plant => -plant.vigor) { draw(plant) }
   for plant in plants { draw_face(pen, plant.relative, plant.face, plant.scale) }
 }
 
-fn draw_living_bloom(pen: Pen, plant: Plant) {
+// Draws all of a plant but its face.
+pub fn draw_plant(pen: Pen, plant: Plant) {
+  draw_shoots(pen, plant)
+  draw_stem(pen, plant)
+  draw_twigs(pen, plant)
+  if plant.condition == :frozen { return draw_frozen_bloom(pen, plant) }
+
   brush = Brush.dip(pen, plant.chill)
   brush.part(plant.face, -pi / 2.0, plant.bloom_radius(), () => draw_bloom(brush, plant.relative))
+  if plant.condition == :steaming { draw_steam(pen, plant) }
 }
