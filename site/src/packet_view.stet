@@ -22,6 +22,7 @@ view Bed() {
     on.pointermove={shower.move(:pointer(event.id), in_bed(event))}
     on.pointerup={shower.turn_off(:pointer(event.id))}
     on.pointercancel={shower.turn_off(:pointer(event.id))}
+    on.pointerleave={shower.hang_up()}
     on.contextmenu={event.prevent_default()}
   ></div>
 }

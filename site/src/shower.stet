@@ -1,7 +1,10 @@
 // The shower head, and the stroke that it's in the middle of.
 import ./album
+import ./rules/family { family_size }
 import ./rules/point { Point }
+import ./rules/scene { Scene, scene_at }
 import ./rules/stroke { Stroke }
+import ./rules/turns { current_place }
 import ./settings
 
 // At this rate a tank lasts for about four and a half seconds.
@@ -10,31 +13,71 @@ const milliseconds_per_pint = 20.0
 // Only the hand that turned the shower on can move it or turn it off.
 pub type Hand = pointer(id: Int) | keyboard
 
-pub var running: Stroke? = none
+var running: Stroke? = none
 var holder: Hand? = none
+
+// Where the shower head is, if it's over the bed.
+pub var aim: Point? = none
+
+// If a line ends while some are still waiting, the shower goes on to each of them by itself. That's
+// only for show. The whole stroke is in the packet already, so cutting this short skips nobody.
+var rinsing: Scene? = none
+
+pub live scene: Scene? = if @running is some(stroke) {
+  scene_at(stroke, current_place(stroke))
+} else {
+  @rinsing
+}
+
+// The packet's strokes, apart from one that's still being shown as the scene.
+pub live settled: List<Frozen<Stroke>> =
+  album.packet.strokes[..album.packet.strokes.size - (if @rinsing is none { 0 } else { 1 })]
 
 pub fn turn_on(hand: Hand, at: Point) {
   if @holder is not none { return }
+  stop_rinsing()
   @holder = hand
   @running = Stroke.begin(settings.queue, settings.spacing, at.x, at.y)
 }
 
 pub fn move(hand: Hand, to: Point) {
-  if @holder != hand { return }
+  if @holder is not none and @holder != hand { return }
+  @aim = to
   if edit @running is some(stroke) { stroke.move_to(to.x, to.y) }
   if @running?.is_out_of_hose() == true { finish() }
 }
+
+pub fn hang_up() { @aim = none }
 
 pub fn turn_off(hand: Hand) {
   if @holder == hand { finish() }
 }
 
 fn finish() {
-  if @running is some(stroke) { album.sow(stroke) }
+  stroke = copy @running else return
   abandon()
+  album.sow(stroke)
+  rinse_the_rest(stroke)
+}
+
+action rinse_the_rest(stroke: Stroke) {
+  restart if running
+
+  for place in current_place(stroke) + 1..family_size {
+    @rinsing = scene_at(stroke, place)
+    await sleep(170ms)
+  }
+
+  @rinsing = none
+}
+
+fn stop_rinsing() {
+  rinse_the_rest.stop()
+  @rinsing = none
 }
 
 pub fn abandon() {
+  stop_rinsing()
   @running = none
   @holder = none
 }

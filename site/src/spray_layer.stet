@@ -1,28 +1,81 @@
-// The top canvas, which has the stroke in progress.
+// The top canvas, which has the shower and the stroke in progress.
 import browser
 import ./art/cel { overlay, wiped }
 import ./art/ink { Pen }
-import ./art/paper { in_bed }
+import ./art/paper { bed_corner, bed_size, in_bed }
 import ./art/plants { draw_plant, stack_plants }
+import ./art/plumbing { Fixture, draw_bather, draw_fixture, draw_water }
 import ./rules/family { Relative }
-import ./rules/growth { Plant, grow }
+import ./rules/growth { Plant }
+import ./rules/point { Point }
+import ./rules/scene { Scene }
+import ./rules/tank { full_tank }
+import ./settings
 import ./shower
 
 pub view SprayLayer(width: Int) {
-  task animate {
-    restart on width, shower.running is none
+  task paint_running {
+    run while shower.scene is not none
 
-    await next_draw()
-    canvas = document.element("canvas#spray")
+    var fixture: Fixture? = none
     loop {
-      pen = wiped(canvas, width)
-      stroke = shower.running else return
-      in_bed(pen, () => stack_plants(pen, grow(stroke), plant => draw_from_cel(pen, plant)))
-      _ = await Window.next_frame()
+      seconds = await Window.next_frame() / 1000.0
+      scene = shower.scene else return
+      moved = follow(fixture, scene, seconds)
+      draw_scene(wiped(document.element("canvas#spray"), width), scene, moved)
+      fixture = moved
     }
   }
 
+  task paint_idle {
+    run while shower.scene is none
+    restart on width, shower.aim, settings.queue
+
+    await next_draw()
+    pen = wiped(document.element("canvas#spray"), width)
+    target = shower.aim else return
+    fixture = Fixture { target, waiting: settings.queue, hot: full_tank, swing: roomy_side(target) }
+    ink.placed(pen, at: bed_corner, () => draw_fixture(pen, fixture))
+  }
+
   <canvas id="spray" aria-hidden="true"></canvas>
+}
+
+// The queue trails to the left, except where that would take it off the packet.
+fn roomy_side(target: Point) -> F64 {
+  if target.x < bed_size.x / 5.0 { 1.0 } else { -1.0 }
+}
+
+// Eases the pipe round and the queue forward from where they were in the last frame.
+fn follow(previous: Fixture?, scene: Scene, seconds: F64) -> Fixture {
+  goal = Fixture {
+    target: scene.target,
+    waiting: scene.waiting,
+    hot: scene.hot_left(),
+    swing: roomy_side(scene.target),
+    seconds,
+  }
+
+  last = previous else return goal
+  lag = (-12.0 * (seconds - last.seconds)).exp()
+  called = max(last.waiting.size - goal.waiting.size, 0)
+  Fixture {
+    ..goal,
+    swing: goal.swing + (last.swing - goal.swing) * lag,
+    shuffle: (last.shuffle + F64(called)) * lag,
+  }
+}
+
+fn draw_scene(pen: Pen, scene: Scene, fixture: Fixture) {
+  in_bed(pen, () => {
+    stack_plants(pen, scene.plants, plant => draw_from_cel(pen, plant))
+    draw_bather(pen, scene.bather())
+  })
+
+  ink.placed(pen, at: bed_corner, () => {
+    draw_water(pen, fixture)
+    draw_fixture(pen, fixture)
+  })
 }
 
 // Only the plant that's under the water changes from frame to frame. So each is kept on a canvas of

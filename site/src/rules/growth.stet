@@ -59,14 +59,14 @@ fn grow_one(stroke: Stroke, turn: Turn, hot: Int, ahead: [Plant]) -> Plant {
   stem = if is_on_line {
     stem_on_line(stroke, turn.from, warmth, hot)
   } else {
-    sprig(neck, face, chill)
+    sprig(neck, face, chill, ahead[current_place(stroke)])
   }
 
   Plant {
     relative: turn.bather,
     condition: condition_after(turn.pints),
     stem,
-    neck,
+    neck: if is_on_line { neck } else { face },
     face,
     vigor,
     chill,
@@ -133,19 +133,18 @@ fn center_of(warmth: [Pints]) -> Int {
 fn place_in_posy(stroke: Stroke, ahead: [Plant]) -> Point {
   (last_on_line, tip) = (current_place(stroke), stroke.steps.size - 1)
   from_middle = F64(ahead.size) - F64(last_on_line + family_size) / 2.0
-  reach = ahead[last_on_line].bloom_radius() + face_room * stroke.spacing.plant_scale
+  reach = 1.25 * ahead[last_on_line].bloom_radius() + face_room * stroke.spacing.plant_scale
   position(stroke, tip) + Point.polar(heading_at(stroke, tip) + from_middle * 1.05, reach)
 }
 
-fn sprig(from: Point, to: Point, chill: F64) -> List<Node> {
+// A sprig in a posy comes out from behind the last bloom on the line, and doesn't cross it.
+fn sprig(from: Point, to: Point, chill: F64, host: Plant) -> List<Node> {
   span = to - from
-  count = (span.length() / stride).to_int_clamped(1, 100)
-  List.filled_by(count + 1, i => Node {
-    at: from + span * (F64(i) / F64(count)),
-    heading: span.angle(),
-    vigor: 0.0,
-    chill,
-  })
+  count = (span.length() / stride).to_int_clamped(low: 0)
+  on_the_way = List
+    .filled_by(count, i => from + span * (F64(i) / F64(count)))
+    .filter(at => (at - host.face).length() > 0.85 * host.bloom_radius())
+  (on_the_way + [to]).map(at => Node { at, heading: span.angle(), vigor: 0.0, chill })
 }
 
 // The nearest place to `wanted` where a face is inside the bed, and hides none of those ahead.

@@ -1,0 +1,30 @@
+// One moment of a stroke: who's had their turn, who's under the water, and who's waiting.
+import ./family { Relative }
+import ./growth { Plant, grow }
+import ./point { Point }
+import ./stroke { Stroke }
+import ./tank { full_tank }
+import ./turns { Turn, current_place, pints_used, turns_of }
+
+// The last of the `turns` and `plants` is the bather's. The water is falling on `target`.
+pub data Scene { turns: List<Turn>, plants: List<Plant>, waiting: List<Relative>, target: Point }
+
+// The moment when the relative at this place in the queue is under the water.
+pub fn scene_at(stroke: Stroke, place: Size) -> Scene {
+  plants = grow(stroke)
+  tip = stroke.last_step()
+  Scene {
+    turns: turns_of(stroke)[..place + 1],
+    plants: plants[..place + 1],
+    waiting: stroke.queue[place + 1..],
+    target: if place > current_place(stroke) {
+      plants[place].face
+    } else {
+      Point(F64(tip.x), F64(tip.y))
+    },
+  }
+}
+
+pub fn Scene.bather(self) -> read Plant { @plants[@plants.size - 1] }
+
+pub fn Scene.hot_left(self) -> Int { full_tank - pints_used(@turns) }
