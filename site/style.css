@@ -56,3 +56,16 @@
   text-align: center;
   text-wrap: balance;
 }
+
+.shelf { display: grid; gap: 1rem }
+
+.label > button,
+.choices > button {
+  border: 1px solid #8c7648;
+  background: #fbf3da;
+  color: var(--ink);
+
+  &:hover:enabled { filter: brightness(1.06) }
+  &[aria-pressed="true"] { border-color: var(--green); background: var(--green); color: #fbf3da }
+  &.primary { border-color: var(--red); background: var(--red); color: #fbf3da }
+}

@@ -1,11 +1,17 @@
 import ./packet_view { PacketView }
 import ./queue_view { QueueView }
 import ./shower
+import ./tank_view { TankView }
+import ./tools_view { ToolsView }
 
 view Page() {
   <main class="bathroom light" on.keydown.escape={shower.abandon()}>
     <h1 class="sr-only">"Hardy Household Varieties"</h1>
     <QueueView/>
     <PacketView/>
+    <div class="shelf">
+      <TankView/>
+      <ToolsView/>
+    </div>
   </main>
 }

@@ -1,4 +1,5 @@
-import test_tabs { BrowserTab, TestColor, css, open_tab }
+import test_tabs { BrowserTab, TestColor, css, open_tab, wait }
+import ./hands { move_to, open_packet, press_at, sow_border }
 
 with test_tabs
 
@@ -15,4 +16,45 @@ test "the queue is reordered by its button, or by dragging" {
   expect queue_shown(tab) == "The Teenager, Mother, Father, Baby, Uncle, Grandmother"
   tab.drag(css("strong", text: "Uncle"), css("strong", text: "The Teenager"))
   expect queue_shown(tab) == "Uncle, The Teenager, Mother, Father, Baby, Grandmother"
+}
+
+test "the tank and the queue show who has had how much, and the tank refills" {
+  tab = open_packet()
+  expect tab.texts(css(".reading p > *")) == ["240 pints", "Hot. The bathroom is free."]
+  press_at(tab, 30.0, 300.0)
+  wait(2s)  // The shower runs 50 pints a second, on top of a rinse of 4.
+  move_to(tab, 200.0, 300.0)
+  expect tab.texts(css(".share")) == ["104 pints", "4 pints"]
+  expect tab.texts(css(".reading p > *")) == ["132 pints", "Hot. The Teenager is in."]
+  expect tab.attribute(css(".hot-water"), "height") == "29.7"
+  expect tab.texts(css(".bathing strong")) == ["The Teenager"]
+  wait(3s)
+  expect tab.texts(css(".reading p > *")) == ["0 pints", "Stone cold. The Teenager is in."]
+  tab.pointer_up()
+  wait(1s)
+  expect tab.texts(css(".share b")) == ["104", "136", "0", "0", "0", "0"]
+  expect tab.texts(css(".reading strong")) == ["240 pints"]
+}
+
+test "the spacing sets the length of a turn" {
+  tab = open_packet()
+  for (spacing, bather) in [
+    ("Lettering", "Baby"), ("Border", "Mother"), ("Wreath", "The Teenager"),
+  ] {
+    tab.click(spacing)
+    press_at(tab, 100.0, 300.0)
+    move_to(tab, 380.0, 300.0)
+    expect tab.texts(css(".bathing strong")) == [bather]
+    tab.pointer_up()
+  }
+}
+
+test "a new order applies to the next stroke, and not to the one that's running" {
+  tab = open_packet()
+  press_at(tab, 30.0, 300.0)
+  tab.press_in("Send the first to the back", "enter")
+  expect tab.texts(css(".bathing strong")) == ["Grandmother"]
+  tab.pointer_up()
+  press_at(tab, 30.0, 100.0)
+  expect tab.texts(css(".bathing strong")) == ["The Teenager"]
 }

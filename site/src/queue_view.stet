@@ -2,10 +2,17 @@
 import browser
 import icons { Icon }
 import extra/sortable { Sortable }
+import ./album
 import ./art/faces { draw_standing }
 import ./rules/family { Relative }
 import ./rules/point { Point }
+import ./rules/turns { Turn, turns_of }
 import ./settings
+import ./shower
+
+// The turns that have been taken in this stroke, or between strokes in the last one.
+live turns: List<Turn> =
+  shower.scene?.turns else album.packet.strokes.last().map(stroke => turns_of(stroke.value)) else []
 
 pub view QueueView() {
   <section class="label queue" aria-label="The queue">
@@ -27,7 +34,7 @@ pub view QueueView() {
 }
 
 view Bather(relative: Relative) {
-  <div class="bather">
+  <div class="bather" class.bathing={shower.scene?.bather().relative == relative}>
     <canvas
       width="120"
       height="204"
@@ -39,6 +46,12 @@ view Bather(relative: Relative) {
       <span>{relative.plant}</span>
       <i lang="la">{relative.latin}</i>
     </div>
+    if @turns.first_where(turn => turn.bather == relative) is some(turn) {
+      <p class="share" class.cold={turn.pints == 0}>
+        <b>"{turn.pints} "</b>
+        if turn.pints == 1 { "pint" } else { "pints" }
+      </p>
+    }
   </div>
 }
 

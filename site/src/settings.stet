@@ -15,3 +15,5 @@ pub fn reorder(move: Move<Relative>) {
 pub fn send_first_to_back() {
   @queue = Queue.of(@queue[1..] + @queue[..1]) else panic("nobody has left the queue")
 }
+
+pub fn choose(choice: Spacing) { @spacing = choice }
