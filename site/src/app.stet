@@ -1,11 +1,11 @@
 import ./packet_view { PacketView }
 import ./queue_view { QueueView }
-import ./shower
+import ./commands
 import ./tank_view { TankView }
 import ./tools_view { ToolsView }
 
 view Page() {
-  <main class="bathroom light" on.keydown.escape={shower.abandon()}>
+  <main class="bathroom light" on.keydown={commands.press(event)}>
     <h1 class="sr-only">"Hardy Household Varieties"</h1>
     <QueueView/>
     <PacketView/>

@@ -44,3 +44,12 @@ pub fn is_painted(tab: BrowserTab, x: F64, y: F64, layer: Str = "#plants") -> Bo
 pub fn is_blue(color: TestColor) -> Bool { color.b > color.g + 15 and color.g > color.r }
 
 pub fn is_green(color: TestColor) -> Bool { color.g > color.r and color.g > color.b }
+
+pub fn advice_shown(tab: BrowserTab) -> List<Text> { tab.texts(css(".directions :is(p, li)")) }
+
+pub fn tally_shown(tab: BrowserTab) -> Text { tab.texts(css(".directions .hint")).join("") }
+
+// Samples of the finished plants, across the middle of the bed.
+pub fn picture_shown(tab: BrowserTab) -> List<TestColor> {
+  List.filled_by(12, i => color_in_bed(tab, 50.0 + 61.0 * F64(i), 280.0 + 20.0 * F64(i % 4)))
+}

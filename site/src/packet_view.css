@@ -12,3 +12,11 @@
   -webkit-user-select: none;
   user-select: none;
 }
+
+.directions { text-align: center }
+.directions ul { margin: 0; padding: 0; list-style: none }
+.headline { margin: 0; color: var(--red); font-size: 1.15rem; font-style: italic; font-weight: bold }
+
+@media (width > 40rem) {
+  .directions { position: absolute; top: 0; width: 1px; height: 1px; overflow: hidden; clip-path: inset(50%) }
+}

@@ -1,4 +1,5 @@
 // The packet on the screen, and the bed in it that takes the pointer.
+import ./album
 import ./art/paper { bed_corner, bed_size, packet_size }
 import ./layers { Layers }
 import ./rules/point { Point }
@@ -9,6 +10,19 @@ pub view PacketView() {
     <Layers/>
     <Bed/>
   </div>
+  <Directions/>
+}
+
+// The advice again as plain text, for a screen reader, or a phone on which the print is too small.
+view Directions() {
+  <section class="label directions" aria-label="Directions for culture">
+    <h2>"Directions for Culture"</h2>
+    <p class="headline" role="status">{album.advice.headline}</p>
+    <ul>
+      for note in album.advice.notes { <li>{note.text}</li> }
+    </ul>
+    <p class="hint">{album.advice.tally}</p>
+  </section>
 }
 
 view Bed() {

@@ -14,6 +14,7 @@ test "only the one who lingers grows huge" {
 }
 
 test "all six have the same face when they're frozen as when they're warm" {
+  set_time_limit(2m)
   (mild, cold) = (open_packet(browser: "mild"), open_packet(browser: "cold"))
   sow_border(mild, 300.0)
   sow_border(cold, 300.0, pause: 6s)

@@ -15,6 +15,7 @@ pub type Hand = pointer(id: Int) | keyboard
 
 var running: Stroke? = none
 var holder: Hand? = none
+pub live is_on = @holder is not none
 
 // Where the shower head is, if it's over the bed.
 pub var aim: Point? = none
@@ -34,14 +35,14 @@ pub live settled: List<Frozen<Stroke>> =
   album.packet.strokes[..album.packet.strokes.size - (if @rinsing is none { 0 } else { 1 })]
 
 pub fn turn_on(hand: Hand, at: Point) {
-  if @holder is not none { return }
+  if @is_on { return }
   stop_rinsing()
   @holder = hand
   @running = Stroke.begin(settings.queue, settings.spacing, at.x, at.y)
 }
 
 pub fn move(hand: Hand, to: Point) {
-  if @holder is not none and @holder != hand { return }
+  if @is_on and @holder != hand { return }
   @aim = to
   if edit @running is some(stroke) { stroke.move_to(to.x, to.y) }
   if @running?.is_out_of_hose() == true { finish() }
@@ -84,7 +85,7 @@ pub fn abandon() {
 
 // The water goes by the clock, so a tank lasts as long on a slow screen as on a fast one.
 task run_water {
-  run while @holder is not none
+  run while @is_on
 
   started = await Window.next_frame()
   var poured = 0

@@ -85,9 +85,9 @@ data Cel { canvas: HTMLCanvasElement, plant: Plant }
 var cels = Map<Relative, Cel>()
 
 fn draw_from_cel(pen: Pen, plant: Plant) {
-  kept = @cels.get(plant.relative)
-  canvas = kept?.canvas else document.create_element("canvas")
-  if kept?.plant != plant or canvas.width != pen.canvas.width {
+  canvas = @cels.get(plant.relative)?.canvas else document.create_element("canvas")
+  is_drawn = @cels.get(plant.relative) is some(cel) and cel.plant == plant
+  if not is_drawn or canvas.width != pen.canvas.width {
     cel_pen = wiped(canvas, pen.canvas.width)
     in_bed(cel_pen, () => draw_plant(cel_pen, plant))
     @cels[plant.relative] = Cel { canvas, plant }

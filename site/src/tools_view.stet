@@ -1,11 +1,13 @@
 // The controls beside the packet.
+import icons { Icon }
+import ./commands { Command }
 import ./rules/stroke { Spacing }
 import ./settings
 
 pub view ToolsView() {
-  <section class="label tools" aria-label="Tools">
+  <section class="label" aria-label="Spacing">
     <h2>"Spacing"</h2>
-    <div class="choices" role="group" aria-label="Spacing">
+    <div class="choices">
       for spacing in Spacing.all {
         <button aria-pressed={settings.spacing == spacing} on.click={settings.choose(spacing)}>
           {spacing.label}
@@ -14,6 +16,20 @@ pub view ToolsView() {
     </div>
     <p class="hint">{describe(settings.spacing)}</p>
   </section>
+  <section class="label" aria-label="The packet">
+    <h2>"The Packet"</h2>
+    <div class="choices">
+      <CommandButton command={:undo}><Icon name={icons.undo_2}/>"Undo"</CommandButton>
+      <CommandButton command={:redo}><Icon name={icons.redo_2}/>"Redo"</CommandButton>
+    </div>
+    <CommandButton command={:clear}><Icon name={icons.shovel}/>"Dig it all up"</CommandButton>
+  </section>
+}
+
+view CommandButton(command: Command, children: view(), ...button) {
+  <button disabled={not commands.can_run(command)} on.click={commands.run(command)} ...>
+    children()
+  </button>
 }
 
 table describe(spacing: Spacing) -> Str {

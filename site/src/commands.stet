@@ -1,0 +1,40 @@
+// What the buttons and the shortcuts do, including in the middle of a stroke.
+import widgets/shortcuts
+import ./album
+import ./shower
+
+pub type Command = undo | redo | clear | abandon
+
+const keys: List<shortcuts.Command<Command>> = [
+  shortcuts.Command { id: :undo, label: "Undo", keys: "mod+z" },
+  shortcuts.Command { id: :redo, label: "Redo", keys: "mod+shift+z" },
+  shortcuts.Command { id: :redo, label: "Redo", keys: "mod+y" },
+  shortcuts.Command { id: :abandon, label: "Abandon the stroke", keys: "escape" },
+]
+
+var listener = shortcuts.Listener()
+
+pub fn press(event: KeyEvent) {
+  if @listener.press(event, keys.filter(key => can_run(key.id))) is some(command) { run(command) }
+}
+
+pub fn can_run(command: Command) -> Bool {
+  match command {
+    :undo => album.can_undo or shower.is_on
+    :redo => album.can_redo and not shower.is_on
+    :clear => not album.packet.strokes.is_empty()
+    :abandon => shower.is_on
+  }
+}
+
+pub fn run(command: Command) {
+  // A stroke in progress is the latest change, so it's all that Undo takes back.
+  was_drawing = shower.is_on
+  shower.abandon()
+  match command {
+    :undo => if not was_drawing { album.undo() }
+    :redo => album.redo()
+    :clear => album.clear()
+    :abandon => {}
+  }
+}

@@ -1,0 +1,71 @@
+import test_tabs { BrowserTab, TestColor, wait }
+import ./hands {
+  advice_shown, color_in_bed, is_painted, move_to, open_packet, picture_shown, press_at, sow_border,
+  tally_shown,
+}
+
+with test_tabs
+
+// Samples of the ink along the headline that's printed below the bed.
+fn headline_printed(tab: BrowserTab) -> List<TestColor> {
+  List.filled_by(6, i => color_in_bed(tab, 300.0 + 41.0 * F64(i), 679.0, layer: "#paper"))
+}
+
+test "Undo and Redo restore the picture and the advice exactly" {
+  set_time_limit(2m)
+  tab = open_packet()
+  expect tab.is_disabled("Undo") and tab.is_disabled("Redo")
+  sow_border(tab, 300.0, pause: 5s)
+  first = (picture_shown(tab), headline_printed(tab), advice_shown(tab))
+  expect first.2 == [
+    "For best results, grow Grandmother alone.",
+    "Grandmother should not be hurried.",
+    "The Teenager did not ask to be sown.",
+    "Mother says that it is fine.",
+    "Father finds frost bracing.",
+    "Baby is hardy, and will remember this.",
+    "Uncle tolerates cold.",
+    "1 sowing · 240 pints of hot water · 5 cases of frost",
+  ]
+
+  sow_border(tab, 330.0, pause: 2s, place: 5)
+  second = (picture_shown(tab), headline_printed(tab), advice_shown(tab))
+  expect second.0 != first.0 and second.1 != first.1 and second.2 != first.2
+  tab.click("Undo")
+  expect (picture_shown(tab), headline_printed(tab), advice_shown(tab)) == first
+  tab.press("ctrl+shift+z")
+  expect (picture_shown(tab), headline_printed(tab), advice_shown(tab)) == second
+}
+
+test "digging it all up can be undone" {
+  tab = open_packet()
+  expect tab.is_disabled("Dig it all up")
+  sow_border(tab, 300.0)
+  tab.click("Dig it all up")
+  expect not is_painted(tab, 400.0, 300.0)
+  expect tally_shown(tab) == "Contents: six relatives. Towels included."
+  tab.press("ctrl+z")
+  expect is_painted(tab, 400.0, 300.0)
+}
+
+test "Undo in the middle of a stroke takes back only that stroke" {
+  tab = open_packet()
+  sow_border(tab, 300.0)
+  press_at(tab, 30.0, 100.0)
+  move_to(tab, 500.0, 100.0)
+  tab.press("ctrl+z")
+  tab.pointer_up()
+  expect tally_shown(tab) == "1 sowing · 24 pints of hot water · 0 cases of frost"
+  expect is_painted(tab, 400.0, 300.0) and not is_painted(tab, 400.0, 100.0)
+}
+
+test "Undo while the rest are being rinsed takes back the whole stroke" {
+  tab = open_packet()
+  sow_border(tab, 300.0)
+  press_at(tab, 400.0, 500.0)
+  tab.pointer_up()
+  tab.press("ctrl+z")
+  expect is_painted(tab, 400.0, 300.0)
+  wait(2s)
+  expect not is_painted(tab, 400.0, 500.0) and not is_painted(tab, 400.0, 500.0, layer: "#spray")
+}
