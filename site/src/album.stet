@@ -1,19 +1,31 @@
-// The packet that's being worked on.
+// The packet that's being worked on. The browser keeps it between visits.
+import storage
 import ./rules/advice { advice_for }
 import ./rules/draft { Draft }
+import ./rules/packet { Packet }
 import ./rules/stroke { Stroke }
 
-var draft = Draft()
+// When another tab changes the packet, this one's history is out of date too.
+live saved = storage.slot("packet", Packet {}, on.outside_change: take_up_saved())
+
+var draft = Draft.resume(@saved.value)
 
 pub live packet = @draft.packet
 pub live advice = advice_for(@packet)
 pub live can_undo = @draft.can_undo()
 pub live can_redo = @draft.can_redo()
 
-pub fn sow(stroke: Stroke) { @draft.sow(Frozen.of(stroke)) }
+pub fn sow(stroke: Stroke) { change(it => it.sow(Frozen.of(stroke))) }
 
-pub fn clear() { @draft.clear() }
+pub fn clear() { change(it => it.clear()) }
 
-pub fn undo() { @draft.undo() }
+pub fn undo() { change(it => it.undo()) }
 
-pub fn redo() { @draft.redo() }
+pub fn redo() { change(it => it.redo()) }
+
+fn change(make_change: fn(edit Draft)) {
+  make_change(edit @draft)
+  @saved.set(@packet)
+}
+
+fn take_up_saved() { @draft = Draft.resume(@saved.value) }

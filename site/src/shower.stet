@@ -22,17 +22,24 @@ pub var aim: Point? = none
 
 // If a line ends while some are still waiting, the shower goes on to each of them by itself. That's
 // only for show. The whole stroke is in the packet already, so cutting this short skips nobody.
-var rinsing: Scene? = none
+data Rinsing { stroke: Stroke, place: Size }
 
-pub live scene: Scene? = if @running is some(stroke) {
-  scene_at(stroke, current_place(stroke))
-} else {
-  @rinsing
-}
+var rinsing: Rinsing? = none
+
+pub live scene: Scene? = current_scene()
 
 // The packet's strokes, apart from one that's still being shown as the scene.
-pub live settled: List<Frozen<Stroke>> =
-  album.packet.strokes[..album.packet.strokes.size - (if @rinsing is none { 0 } else { 1 })]
+pub live settled: List<Frozen<Stroke>> = without_rinsing(album.packet.strokes)
+
+fn current_scene() -> Scene? {
+  if @running is some(stroke) { return scene_at(stroke, current_place(stroke)) }
+  @rinsing.map(it => scene_at(it.stroke, it.place))
+}
+
+fn without_rinsing(strokes: [Frozen<Stroke>]) -> List<Frozen<Stroke>> {
+  is_rinsing_last = strokes.last() is some(last) and @rinsing?.stroke == last.value
+  if is_rinsing_last { strokes[..strokes.size - 1] } else { strokes }
+}
 
 pub fn turn_on(hand: Hand, at: Point) {
   if @is_on { return }
@@ -65,7 +72,7 @@ action rinse_the_rest(stroke: Stroke) {
   restart if running
 
   for place in current_place(stroke) + 1..family_size {
-    @rinsing = scene_at(stroke, place)
+    @rinsing = Rinsing { stroke, place }
     await sleep(170ms)
   }
 

@@ -8,6 +8,15 @@ pub type Draft { pub readonly packet: Packet, history: History<Packet> }
 
 pub fn Draft.new() -> Draft { Draft { packet: Packet {}, history: History<Packet>.new() } }
 
+// Takes up a saved packet as if it had just been drawn, so that its strokes can still be undone.
+pub fn Draft.resume(packet: Packet) -> Draft {
+  claim result.packet == packet
+
+  var draft = Draft()
+  for stroke in packet.strokes { draft.sow(stroke) }
+  draft
+}
+
 pub fn Draft.can_undo(self) -> Bool { @history.can_undo() }
 
 pub fn Draft.can_redo(self) -> Bool { @history.can_redo() }
