@@ -69,3 +69,5 @@
   &[aria-pressed="true"] { border-color: var(--green); background: var(--green); color: #fbf3da }
   &.primary { border-color: var(--red); background: var(--red); color: #fbf3da }
 }
+
+.toasts { --toasts-inset: 1rem 1rem auto auto }

@@ -1,3 +1,4 @@
+import widgets/toasts
 import ./packet_view { PacketView }
 import ./queue_view { QueueView }
 import ./commands
@@ -13,5 +14,6 @@ view Page() {
       <TankView/>
       <ToolsView/>
     </div>
+    <toasts.ToastList/>
   </main>
 }

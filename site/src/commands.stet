@@ -1,14 +1,16 @@
 // What the buttons and the shortcuts do, including in the middle of a stroke.
 import widgets/shortcuts
 import ./album
+import ./picture_file
 import ./shower
 
-pub type Command = undo | redo | clear | abandon
+pub type Command = undo | redo | clear | save | abandon
 
 const keys: List<shortcuts.Command<Command>> = [
   shortcuts.Command { id: :undo, label: "Undo", keys: "mod+z" },
   shortcuts.Command { id: :redo, label: "Redo", keys: "mod+shift+z" },
   shortcuts.Command { id: :redo, label: "Redo", keys: "mod+y" },
+  shortcuts.Command { id: :save, label: "Save as a picture", keys: "mod+s" },
   shortcuts.Command { id: :abandon, label: "Abandon the stroke", keys: "escape" },
 ]
 
@@ -23,6 +25,7 @@ pub fn can_run(command: Command) -> Bool {
     :undo => album.can_undo or shower.is_on
     :redo => album.can_redo and not shower.is_on
     :clear => not album.packet.strokes.is_empty()
+    :save => not album.packet.strokes.is_empty() and not shower.is_on
     :abandon => shower.is_on
   }
 }
@@ -35,6 +38,7 @@ pub fn run(command: Command) {
     :undo => if not was_drawing { album.undo() }
     :redo => album.redo()
     :clear => album.clear()
+    :save => picture_file.save(album.packet)
     :abandon => {}
   }
 }

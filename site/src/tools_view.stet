@@ -23,6 +23,9 @@ pub view ToolsView() {
       <CommandButton command={:redo}><Icon name={icons.redo_2}/>"Redo"</CommandButton>
     </div>
     <CommandButton command={:clear}><Icon name={icons.shovel}/>"Dig it all up"</CommandButton>
+    <CommandButton command={:save} class="primary">
+      <Icon name={icons.download}/>"Save as a picture"
+    </CommandButton>
   </section>
 }
 
