@@ -69,3 +69,19 @@ test "Undo while the rest are being rinsed takes back the whole stroke" {
   wait(2s)
   expect not is_painted(tab, 400.0, 500.0) and not is_painted(tab, 400.0, 500.0, layer: "#spray")
 }
+
+test "Undo is as exact from a snapshot of the canvas as from a bare bed" {
+  set_time_limit(2m)
+  tab = open_packet()
+  var pictures = List<List<TestColor>>()
+  for row in 0..7 {
+    if row >= 4 { pictures.push(picture_shown(tab)) }
+    sow_border(tab, 250.0 + 15.0 * F64(row))
+  }
+
+  expect Set.of(pictures).size == 3
+  for picture in pictures.reversed() {
+    tab.click("Undo")
+    expect picture_shown(tab) == picture
+  }
+}
