@@ -1,10 +1,12 @@
 // Ways for the page tests to draw and to look, in the bed's own coordinates.
-import test_tabs { BrowserTab, TestColor, css, open_tab, wait }
+import test_tabs { BrowserTab, TestColor, css, open_blank_tab, wait }
 
 // At this rate, each frame runs 25 pints, and a long shower is quick to test.
 pub fn open_packet(browser: Str = "tab") -> BrowserTab {
-  tab = open_tab("/", browser: browser)
+  tab = open_blank_tab(browser: browser)
   tab.set_frame_rate(2)
+  tab.set_reduced_motion(true)  // This skips the demonstration.
+  tab.visit("/")
   tab
 }
 

@@ -5,6 +5,8 @@ import ./album
 import ./art/cel { wiped }
 import ./art/paper { draw_paper }
 import ./plants_layer { PlantsLayer }
+import ./shower
+import ./specimen_layer { SpecimenLayer }
 import ./spray_layer { SprayLayer }
 
 // How many of the screen's own pixels the packet spans, so that its lines are sharp.
@@ -14,6 +16,9 @@ pub view Layers() {
   <div class="layers" on.mount={watch_width(element)}>
     if @pixel_width > 0 {
       <PaperLayer width={@pixel_width}/>
+      if album.packet.strokes.is_empty() and not shower.is_on {
+        <SpecimenLayer width={@pixel_width}/>
+      }
       <PlantsLayer width={@pixel_width}/>
       <SprayLayer width={@pixel_width}/>
     }

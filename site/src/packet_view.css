@@ -1,5 +1,6 @@
 .packet {
   position: relative;
+  container-type: inline-size;
   aspect-ratio: 900 / 1050;
   background: var(--paper);
   box-shadow: 0 2px 4px #0006, 0 14px 40px #0008;

@@ -3,6 +3,7 @@ import ./album
 import ./rules/family { family_size }
 import ./rules/point { Point }
 import ./rules/scene { Scene, scene_at }
+import ./rules/specimen { specimen_after, specimen_pints }
 import ./rules/stroke { Stroke }
 import ./rules/turns { current_place }
 import ./settings
@@ -16,6 +17,10 @@ pub type Hand = pointer(id: Int) | keyboard
 var running: Stroke? = none
 var holder: Hand? = none
 pub live is_on = @holder is not none
+
+// Until someone first takes the shower, it draws the specimen on an empty packet.
+pub var has_been_used = not album.packet.strokes.is_empty()
+var demonstration: Stroke? = none
 
 // Where the shower head is, if it's over the bed.
 pub var aim: Point? = none
@@ -32,7 +37,8 @@ pub live scene: Scene? = current_scene()
 pub live settled: List<Frozen<Stroke>> = without_rinsing(album.packet.strokes)
 
 fn current_scene() -> Scene? {
-  if @running is some(stroke) { return scene_at(stroke, current_place(stroke)) }
+  moving = if @has_been_used { @running } else { @demonstration }
+  if moving is some(stroke) { return scene_at(stroke, current_place(stroke)) }
   @rinsing.map(it => scene_at(it.stroke, it.place))
 }
 
@@ -44,6 +50,7 @@ fn without_rinsing(strokes: [Frozen<Stroke>]) -> List<Frozen<Stroke>> {
 pub fn turn_on(hand: Hand, at: Point) {
   if @is_on { return }
   stop_rinsing()
+  @has_been_used = true
   @holder = hand
   @running = Stroke.begin(settings.queue, settings.spacing, at.x, at.y)
 }
@@ -97,11 +104,29 @@ task run_water {
   started = await Window.next_frame()
   var poured = 0
   loop {
-    now = await Window.next_frame()
-    due = ((now - started) / milliseconds_per_pint).to_int_clamped(low: poured)
+    due = await pints_by_next_frame(started)
     if edit @running is some(stroke) { stroke.run_water(due - poured) }
     poured = due
   }
+}
+
+fn pints_by_next_frame(started: F64) -> Int {
+  now = await Window.next_frame()
+  ((now - started) / milliseconds_per_pint).to_int_clamped()
+}
+
+task demonstrate {
+  run while not @has_been_used
+
+  if Window.matches_media("(prefers-reduced-motion: reduce)") { return }
+  started = await Window.next_frame()
+  var poured = 0
+  while poured < specimen_pints {
+    @demonstration = specimen_after(poured)
+    poured = await pints_by_next_frame(started)
+  }
+
+  @demonstration = none
 }
 
 // A button or a key that's let go in another window is never reported.

@@ -1,0 +1,27 @@
+import test_tabs { css, open_tab, wait }
+import ./hands { color_in_bed, is_blue, is_painted, sow_border, tally_shown }
+
+with test_tabs
+
+test "the shower draws a wreath for a newcomer, which isn't part of their packet" {
+  tab = open_tab("/")
+  tab.set_frame_rate(2)
+  wait(1s)
+  expect tab.texts(css(".bathing strong")) == ["Grandmother"]
+  wait(5s)
+  expect tab.count(css(".bathing")) == 0 and tab.count(css(".faint")) == 0
+  expect is_blue(color_in_bed(tab, 410.0, 545.0, layer: "#specimen"))
+  expect tab.is_visible("Press and draw") and tab.is_disabled("Undo")
+}
+
+test "drawing cuts the demonstration short, and starts with a full tank" {
+  tab = open_tab("/")
+  tab.set_frame_rate(2)
+  wait(3s)
+  sow_border(tab, 60.0)
+  wait(1s)
+  expect tally_shown(tab) == "1 sowing · 24 pints of hot water · 0 cases of frost"
+  expect not tab.is_visible("Press and draw") and not is_painted(tab, 205.0, 365.0, layer: "#spray")
+  tab.click("Undo")
+  expect tab.is_visible("Press and draw") and tab.count(css(".faint")) == 1
+}
