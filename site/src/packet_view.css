@@ -14,6 +14,17 @@
   user-select: none;
 }
 
+#keys {
+  margin: 0;
+  padding: 0.15rem;
+  background: var(--green);
+  color: var(--paper);
+  text-align: center;
+  pointer-events: none;
+}
+
+#bed:not(:focus-visible) #keys { visibility: hidden }
+
 .directions { text-align: center }
 .directions ul { margin: 0; padding: 0; list-style: none }
 .headline { margin: 0; color: var(--red); font-size: 1.15rem; font-style: italic; font-weight: bold }

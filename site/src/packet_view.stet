@@ -4,6 +4,7 @@ import ./art/paper { bed_corner, bed_size, packet_size }
 import ./layers { Layers }
 import ./rules/point { Point }
 import ./shower
+import ./steering
 
 pub view PacketView() {
   <div class="packet">
@@ -28,6 +29,10 @@ view Directions() {
 view Bed() {
   <div
     id="bed"
+    tabindex="0"
+    role="application"
+    aria-label="The picture on the packet"
+    aria-describedby="keys"
     style.left="{100.0 * bed_corner.x / packet_size.x}%"
     style.top="{100.0 * bed_corner.y / packet_size.y}%"
     style.width="{100.0 * bed_size.x / packet_size.x}%"
@@ -38,7 +43,12 @@ view Bed() {
     on.pointercancel={shower.turn_off(:pointer(event.id))}
     on.pointerleave={shower.hang_up()}
     on.contextmenu={event.prevent_default()}
-  ></div>
+    on.keydown={steering.press(event)}
+    on.keyup={steering.release(event.key)}
+    on.blur={steering.let_go()}
+  >
+    <p id="keys">"Arrow keys move the shower. Space turns it on and off."</p>
+  </div>
 }
 
 fn in_bed(event: PointerEvent) -> Point { Point(event.x, event.y) * (bed_size.x / event.width) }
