@@ -29,6 +29,7 @@
 
 /* The panels on either side are labels, printed like the packet. */
 .label {
+  position: relative;
   display: grid;
   gap: 0.5rem;
   padding: 1rem;
@@ -57,7 +58,7 @@
   text-wrap: balance;
 }
 
-.shelf { display: grid; gap: 1rem }
+.shelf { display: flex; flex-direction: column; gap: 1rem }
 
 .label > button,
 .choices > button {
@@ -68,6 +69,23 @@
   &:hover:enabled { filter: brightness(1.06) }
   &[aria-pressed="true"] { border-color: var(--green); background: var(--green); color: #fbf3da }
   &.primary { border-color: var(--red); background: var(--red); color: #fbf3da }
+}
+
+/* With no room at the sides, the labels go below the packet, in the order they're reached for. */
+@media (width < 64rem) {
+  .bathroom {
+    grid-template-columns: repeat(2, minmax(0, 20rem));
+    align-items: start;
+    gap: 0.75rem;
+    padding: 0.5rem;
+  }
+
+  .packet { order: -2; grid-column: 1 / -1; justify-self: center; width: min(100%, 130dvh) }
+  .shelf { order: -1; flex-direction: column-reverse; gap: 0.75rem }
+}
+
+@media (width <= 40rem) {
+  .bathroom { grid-template-columns: minmax(0, 1fr) }
 }
 
 .toasts { --toasts-inset: 1rem 1rem auto auto }

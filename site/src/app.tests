@@ -1,5 +1,5 @@
 import test_tabs { BrowserTab, TestColor, css, open_tab, wait }
-import ./hands { move_to, open_packet, press_at, sow_border }
+import ./hands { is_painted, move_to, open_packet, press_at, sow_border }
 
 with test_tabs
 
@@ -57,4 +57,22 @@ test "a new order applies to the next stroke, and not to the one that's running"
   tab.pointer_up()
   press_at(tab, 30.0, 100.0)
   expect tab.texts(css(".bathing strong")) == ["The Teenager"]
+}
+
+test "the page fits any window, and the picture survives a change of size" {
+  tab = open_packet()
+  sow_border(tab, 300.0)
+  for (width, height) in [(340, 700), (800, 1100), (1040, 700), (1920, 1080)] {
+    tab.resize(width, height)
+    expect not tab.overflows_horizontally(css("html"))
+    expect is_painted(tab, 700.0, 300.0) and not is_painted(tab, 700.0, 400.0)
+  }
+}
+
+test "nothing that someone does at random breaks the page" {
+  set_time_limit(3m)
+  tab = open_packet()
+  sow_border(tab, 300.0)
+  tab.run_random_steps(40)
+  expect tab.count(css(".bather")) == 6
 }

@@ -7,7 +7,7 @@
 }
 
 .bather canvas { width: 2.5rem }
-.bather div { display: grid; flex: 1; white-space: nowrap }
+.bather div { display: grid; flex: 1 }
 .bather span { font-size: 0.9rem }
 .bather i { font-size: 0.8rem; color: var(--green) }
 

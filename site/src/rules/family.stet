@@ -7,7 +7,7 @@ pub table Relative | title: Str     | plant: Str          | latin: Str {
   mother           | "Mother"       | "Sunflower"         | "Helianthus patiens"
   father           | "Father"       | "Red-hot poker"     | "Kniphofia frugalis"
   baby             | "Baby"         | "Sweet pea"         | "Lathyrus insomnis"
-  uncle            | "Uncle"        | "Broad cabbage"     | "Brassica avuncularis"
+  uncle            | "Uncle"        | "Broad cabbage"     | "Brassica avunculi"
 }
 
 pub Relative is Json
