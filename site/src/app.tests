@@ -39,7 +39,7 @@ test "the tank and the queue show who has had how much, and the tank refills" {
 test "the spacing sets the length of a turn" {
   tab = open_packet()
   for (spacing, bather) in [
-    ("Lettering", "Baby"), ("Border", "Mother"), ("Wreath", "The Teenager"),
+    ("Lettering", "Father"), ("Border", "Mother"), ("Wreath", "The Teenager"),
   ] {
     tab.click(spacing)
     press_at(tab, 100.0, 300.0)

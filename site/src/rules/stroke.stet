@@ -15,7 +15,7 @@ pub const stride = 6.0
 pub const max_steps = 1000
 
 pub table Spacing | label: Str  | steps_per_turn: Size | plant_scale: F64 {
-  lettering       | "Lettering" | 10                   | 0.62
+  lettering       | "Lettering" | 13                   | 0.62
   border          | "Border"    | 21                   | 0.9
   wreath          | "Wreath"    | 35                   | 1.1
 }
