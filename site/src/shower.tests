@@ -69,6 +69,7 @@ test "the shower and its queue follow the pointer, and go when it leaves" {
   tab = open_packet()
   move_to(tab, 400.0, 300.0)
   expect is_painted(tab, 400.0, 225.0, layer: "#spray")
+  expect is_painted(tab, 409.0, 300.0, layer: "#spray")
   for place in 0..6 {
     expect is_painted(tab, 364.0 - 29.0 * F64(place), 172.0, layer: "#spray")
   }

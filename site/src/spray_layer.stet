@@ -4,7 +4,7 @@ import ./art/cel { overlay, wiped }
 import ./art/ink { Pen }
 import ./art/paper { bed_corner, bed_size, in_bed }
 import ./art/plants { draw_plant, stack_plants }
-import ./art/plumbing { Fixture, draw_bather, draw_fixture, draw_water }
+import ./art/plumbing { Fixture, draw_aim, draw_bather, draw_fixture, draw_water }
 import ./rules/family { Relative }
 import ./rules/growth { Plant }
 import ./rules/point { Point }
@@ -35,7 +35,10 @@ pub view SprayLayer(width: Int) {
     pen = wiped(document.element("canvas#spray"), width)
     target = shower.aim else return
     fixture = Fixture { target, waiting: settings.queue, hot: full_tank, swing: roomy_side(target) }
-    ink.placed(pen, at: bed_corner, () => draw_fixture(pen, fixture))
+    ink.placed(pen, at: bed_corner, () => {
+      draw_aim(pen, target)
+      draw_fixture(pen, fixture)
+    })
   }
 
   <canvas id="spray" aria-hidden="true"></canvas>

@@ -60,6 +60,12 @@ fn draw_gauge(pen: Pen, hot: Int) {
   ink.line(pen, "M0 4l{needle.x} {needle.y}", ink.black, 2.0)
 }
 
+// Shows where the water will land, while it's off.
+pub fn draw_aim(pen: Pen, target: Point) {
+  ink.set_outline(pen, ink.white, 1.0)
+  ink.tube(pen, ink.circle(target.x, target.y, 9.0), ink.red, 1.5)
+}
+
 pub fn draw_water(pen: Pen, fixture: Fixture) {
   var drops = ""
   for drop in 0..36 {
