@@ -1,5 +1,5 @@
 import test_tabs { BrowserTab, TestColor, css, open_tab, wait }
-import ./hands { is_painted, move_to, open_packet, press_at, sow_border }
+import ./hands { color_in_bed, is_painted, move_to, open_packet, press_at, sow_border }
 
 with test_tabs
 
@@ -75,4 +75,18 @@ test "nothing that someone does at random breaks the page" {
   sow_border(tab, 300.0)
   tab.run_random_steps(40)
   expect tab.count(css(".bather")) == 6
+}
+
+// Whether there's ink far along the line of advice that's printed beside Uncle's face.
+fn is_uncles_note_long(tab: BrowserTab) -> Bool {
+  List
+    .filled_by(14, i => color_in_bed(tab, 685.0 + 3.0 * F64(i), 773.0, layer: "#paper"))
+    .any(color => color.r < 170)
+}
+
+test "the note that's printed beside a face is that relative's" {
+  tab = open_packet()
+  expect is_uncles_note_long(tab)  // "Uncle appears without being sown."
+  sow_border(tab, 300.0, pause: 5s)
+  expect not is_uncles_note_long(tab)  // "Uncle tolerates cold."
 }

@@ -1,6 +1,7 @@
 import test_tabs { css, wait }
 import ./hands {
   color_in_bed, is_blue, is_green, is_painted, move_to, open_packet, press_at, sow_border,
+  tally_shown,
 }
 
 with test_tabs
@@ -76,4 +77,13 @@ test "the shower and its queue follow the pointer, and go when it leaves" {
 
   tab.hover("Send the first to the back")
   expect not is_painted(tab, 400.0, 225.0, layer: "#spray")
+}
+
+test "a stroke is sown once when the hose runs out, though the drag goes on" {
+  tab = open_packet()
+  press_at(tab, 10.0, 100.0)
+  for lap in 1..=9 { move_to(tab, 10.0 + 800.0 * F64(lap % 2), 100.0) }
+  expect is_painted(tab, 400.0, 100.0)
+  tab.pointer_up()
+  expect tally_shown(tab) == "1 sowing · 24 pints of hot water · 0 cases of frost"
 }
