@@ -1,6 +1,6 @@
 // What the plants look like on the page.
-import test_tabs { TestColor }
-import ./hands { color_in_bed, face_x, is_painted, open_packet, sow_border }
+import test_tabs { TestColor, wait }
+import ./hands { color_in_bed, face_x, is_painted, open_packet, press_at, sow_border }
 
 with test_tabs
 
@@ -35,4 +35,29 @@ test "a long shower sends out shoots well beyond the bloom, and leaves steam ove
   expect [200.0, 250.0, 300.0, 350.0, 400.0, 450.0].any(x => is_painted(tab, x, 560.0))
   steam = color_in_bed(tab, face_x(2), 256.0)
   expect min(steam.r, min(steam.g, steam.b)) > 220
+}
+
+test "each plant has its own relative's face" {
+  tab = open_packet()
+  sow_border(tab, 300.0, pause: 6s)
+  features = [
+    (-8.0, -13.5, "ecebe6"),   // Grandmother's hair
+    (-9.0, -13.0, "352c3d"),   // The Teenager's fringe
+    (-11.0, -22.5, "86c6bd"),  // Mother's turban
+    (0.0, 20.0, "8a4f2a"),     // Father's beard
+    (-5.0, -10.0, "e8ba92"),   // Baby's forehead
+    (0.0, 4.0, "e08c7a"),      // Uncle's nose
+  ]
+  for place, (x, y, color) in features {
+    expect hex(color_in_bed(tab, face_x(place) + x, 300.0 + y)) == color
+  }
+}
+
+test "a bloom unfurls while the shower is held still" {
+  tab = open_packet()
+  press_at(tab, 400.0, 300.0)
+  wait(500ms)
+  expect not is_painted(tab, 400.0, 385.0, layer: "#spray")
+  wait(4s)
+  expect is_painted(tab, 400.0, 385.0, layer: "#spray")
 }
