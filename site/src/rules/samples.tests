@@ -1,7 +1,8 @@
 // Strokes for other tests to use.
 import ./family { Queue, usual_queue }
 import ./packet { Packet }
-import ./stroke { Stroke }
+import ./point { Point }
+import ./stroke { Spacing, Stroke }
 
 // A straight border, with a pause for this many pints in the middle of each turn. The line ends at
 // the last pause.
@@ -10,6 +11,33 @@ pub fn border_with_pauses(pauses: [Int], queue: Queue = usual_queue) -> Stroke {
   for place, pints in pauses {
     stroke.move_to(90.0 + 126.0 * F64(place), 300.0)
     stroke.run_water(pints)
+  }
+
+  stroke
+}
+
+// Goes to each x and y in no time at all, and pauses there for so many pints.
+pub fn line_through(stops: [(F64, F64, Int)], spacing: Spacing = :border, queue: Queue = usual_queue) -> Stroke {
+  var stroke = Stroke.begin(queue, spacing, stops[0].0, stops[0].1)
+  for (x, y, pints) in stops {
+    stroke.move_to(x, y)
+    stroke.run_water(pints)
+  }
+
+  stroke
+}
+
+// A doodle down the bed at 300 a second, which is a pint for every 6 that the hand moves.
+pub fn steady_zigzag() -> Stroke {
+  corners = [90.0, 310.0, 540.0].flat_map(y => [Point(40.0, y), Point(780.0, y)])
+  var stroke = Stroke.begin(usual_queue, :border, 40.0, 90.0)
+  for i in 1..corners.size {
+    leg = corners[i] - corners[i - 1]
+    for along in 6..=leg.length().to_int_clamped() by 6 {
+      at = corners[i - 1] + Point.polar(leg.angle(), F64(along))
+      stroke.move_to(at.x, at.y)
+      stroke.run_water(1)
+    }
   }
 
   stroke
