@@ -1,5 +1,5 @@
 import ./family { usual_queue }
-import ./samples { border_with_pauses, line_through, steady_zigzag }
+import ./samples { Doodle, border_with_pauses, close_calls, line_through, steady_zigzag }
 import ./stroke { Spacing }
 
 test "lingering makes a huge bloom just there, and frozen twigs of everyone behind" {
@@ -79,4 +79,45 @@ test "someone whose rinse empties the tank blooms at the start of their turn" {
   cabbage = grow(stroke)[5]
   expect cabbage.face == Point(660.0, 300.0)
   expect cabbage.stem.find_where(node => node.is_frozen()) == 1
+}
+
+// The step on which the last hot water fell, by running the shower along the whole line.
+fn last_hot_step(stroke: Stroke) -> Int {
+  var run = 0
+  for i, step in stroke.steps {
+    if i % stroke.spacing.steps_per_turn == 0 and i / stroke.spacing.steps_per_turn < 6 { run += 4 }
+    run += step.water
+    if run >= 240 { return i }
+  }
+
+  stroke.steps.size - 1
+}
+
+fn expect_growth_where_it_was_hot(stroke: Stroke) {
+  last_hot = last_hot_step(stroke)
+  plants = grow(stroke)
+  cut_short = grow(Stroke { ..stroke, steps: stroke.steps[..last_hot + 1] })
+  for place, turn in turns_of(stroke) {
+    plant = plants[place]
+    for step in turn.from..turn.to {
+      expect plant.stem[step - turn.from].is_frozen() == (step > last_hot)
+    }
+
+    if turn.pints == 0 { continue }
+    expect plant.stem.any(node => node.at == plant.neck and not node.is_frozen())
+
+    // It's on the same step however far the line goes on. Only a line's tip is smoothed
+    // differently.
+    expect (plant.neck - cut_short[place].neck).length() < stride / 2.0
+  }
+}
+
+test "leaves and blooms grow where the hot water fell, and going on only adds twigs" (
+  doodle: Doodle,
+) {
+  expect_growth_where_it_was_hot(doodle.stroke())
+}
+
+test "leaves and blooms grow where the last few pints fell" {
+  for stroke in close_calls(each(Spacing.all)) { expect_growth_where_it_was_hot(stroke) }
 }

@@ -2,7 +2,7 @@
 import ./family { Queue, usual_queue }
 import ./packet { Packet }
 import ./point { Point }
-import ./stroke { Spacing, Stroke }
+import ./stroke { BedX, BedY, Spacing, Stroke }
 
 // A straight border, with a pause for this many pints in the middle of each turn. The line ends at
 // the last pause.
@@ -41,6 +41,34 @@ pub fn steady_zigzag() -> Stroke {
   }
 
   stroke
+}
+
+// Any line at all, for a test to take as a parameter.
+pub data Doodle { spacing: Spacing, sent_to_back: u8, stops: List<(BedX, BedY, u8)> } where stops.size > 0
+
+pub fn Doodle.stroke(self) -> Stroke {
+  first = Int(@sent_to_back) % 6
+  stops = @stops.map(((x, y, pints)) => (F64(x), F64(y), Int(pints)))
+  line_through(stops, spacing: @spacing, queue: usual_queue[first..] + usual_queue[..first])
+}
+
+// What doodles seldom hit on: a bather steps in with about a rinse left in the tank, and the line
+// ends within a few steps of there, or goes on for two more turns.
+pub fn close_calls(spacing: Spacing) -> List<Stroke> {
+  var strokes = List<Stroke>()
+  for place in 1..6 {
+    turn_starts = place * spacing.steps_per_turn
+    for left in 0..=6 {
+      for steps in [0, 1, 2, 3, 4, 2 * spacing.steps_per_turn] {
+        var stroke = line_through([(30.0, 300.0, 240 - 4 * place - left), (790.0, 300.0, 0), (30.0, 400.0, 0)], spacing: spacing)
+        stroke.steps[turn_starts + 2].water = 1
+        stroke.steps = stroke.steps[..turn_starts + steps]
+        strokes.push(stroke)
+      }
+    }
+  }
+
+  strokes
 }
 
 pub fn packet_of(strokes: [Stroke]) -> Packet {
