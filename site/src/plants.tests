@@ -1,6 +1,6 @@
 // What the plants look like on the page.
 import test_tabs { TestColor, wait }
-import ./hands { color_in_bed, face_x, is_painted, open_packet, press_at, sow_border }
+import ./hands { color_in_bed, face_x, is_painted, move_to, open_packet, press_at, sow_border }
 
 with test_tabs
 
@@ -60,4 +60,23 @@ test "a bloom unfurls while the shower is held still" {
   expect not is_painted(tab, 400.0, 385.0, layer: "#spray")
   wait(4s)
   expect is_painted(tab, 400.0, 385.0, layer: "#spray")
+}
+
+test "a face stays by its hot water while the line goes on, afterwards, and after a reload" {
+  tab = open_packet()
+  press_at(tab, 30.0, 300.0)
+  wait(4s)
+  move_to(tab, 660.0, 300.0)
+  wait(1s)
+  nose = "e08c7a"
+  for (x, y) in [(790.0, 300.0), (790.0, 560.0), (30.0, 560.0)] {
+    move_to(tab, x, y)
+    wait(500ms)
+    expect hex(color_in_bed(tab, 660.0, 304.0, layer: "#spray")) == nose
+  }
+
+  tab.pointer_up()
+  expect hex(color_in_bed(tab, 660.0, 304.0)) == nose
+  tab.reload()
+  expect hex(color_in_bed(tab, 660.0, 304.0)) == nose
 }

@@ -54,10 +54,10 @@ fn grow_one(stroke: Stroke, turn: Turn, hot: Int, ahead: [Plant]) -> Plant {
   (vigor, chill) = (vigor_from(F64(turn.pints)), chill_at(hot))
   warmth = warmth_by_step(stroke, turn)
   is_on_line = turn.from < turn.to
-  neck = position(stroke, turn.from + center_of(warmth))
+  neck = position(stroke, bloom_step(turn, warmth))
   face = find_room(if is_on_line { neck } else { place_in_posy(stroke, ahead) }, ahead, scale)
   stem = if is_on_line {
-    stem_on_line(stroke, turn.from, warmth, hot)
+    stem_on_line(stroke, turn, warmth, hot)
   } else {
     sprig(neck, face, chill, ahead[current_place(stroke)])
   }
@@ -97,11 +97,15 @@ fn heading_at(stroke: Stroke, index: Int) -> F64 {
   if travel.length() == 0.0 { -pi / 2.0 } else { travel.angle() }
 }
 
-fn stem_on_line(stroke: Stroke, from: Int, warmth: [Pints], hot: Int) -> List<Node> {
+fn stem_on_line(stroke: Stroke, turn: Turn, warmth: [Pints], hot: Int) -> List<Node> {
   var stem = List<Node>(), left = hot - rinse
   for i, pints in warmth {
-    (at, heading) = (position(stroke, from + i), heading_at(stroke, from + i))
-    stem.push(Node { at, heading, vigor: vigor_from(soaked_up(warmth, i)), chill: chill_at(left) })
+    step = turn.from + i
+    (at, heading) = (position(stroke, step), heading_at(stroke, step))
+
+    // A rinse that takes the last pint still keeps the frost off the step that it falls on.
+    chill = if step < turn.cold_from { chill_at(max(left, 1)) } else { 1.0 }
+    stem.push(Node { at, heading, vigor: vigor_from(soaked_up(warmth, i)), chill })
     left -= pints
   }
 
@@ -117,10 +121,23 @@ fn soaked_up(warmth: [Pints], index: Int) -> F64 {
   F64(total) / F64(soak_distance)
 }
 
+// Someone who had no hot water has no bloom, and their face goes in the middle of their twigs.
+fn bloom_step(turn: Turn, warmth: [Pints]) -> Int {
+  // A bloom grows where its hot water fell.
+  claim if turn.from < turn.cold_from { turn.from <= result < turn.cold_from }
+
+  warm_steps = turn.cold_from - turn.from
+  turn.from + center_of(if warm_steps > 0 { warmth[..warm_steps] } else { warmth })
+}
+
 // The middle of a stretch, pulled strongly toward wherever the shower lingered.
 fn center_of(warmth: [Pints]) -> Int {
+  claim warmth.is_empty() or 0 <= result < warmth.size
+
   var moment = 0, weight = 0
   for i, pints in warmth {
+    invariant weight >= i and 0 <= moment <= (warmth.size - 1) * weight
+
     pull = 4 + pints * pints
     moment += i * pull
     weight += pull

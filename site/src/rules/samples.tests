@@ -17,7 +17,11 @@ pub fn border_with_pauses(pauses: [Int], queue: Queue = usual_queue) -> Stroke {
 }
 
 // Goes to each x and y in no time at all, and pauses there for so many pints.
-pub fn line_through(stops: [(F64, F64, Int)], spacing: Spacing = :border, queue: Queue = usual_queue) -> Stroke {
+pub fn line_through(
+  stops: [(F64, F64, Int)],
+  spacing: Spacing = :border,
+  queue: Queue = usual_queue,
+) -> Stroke {
   var stroke = Stroke.begin(queue, spacing, stops[0].0, stops[0].1)
   for (x, y, pints) in stops {
     stroke.move_to(x, y)
@@ -44,7 +48,8 @@ pub fn steady_zigzag() -> Stroke {
 }
 
 // Any line at all, for a test to take as a parameter.
-pub data Doodle { spacing: Spacing, sent_to_back: u8, stops: List<(BedX, BedY, u8)> } where stops.size > 0
+pub data Doodle { spacing: Spacing, sent_to_back: u8, stops: List<(BedX, BedY, u8)> }
+  where stops.size > 0
 
 pub fn Doodle.stroke(self) -> Stroke {
   first = Int(@sent_to_back) % 6
@@ -60,7 +65,10 @@ pub fn close_calls(spacing: Spacing) -> List<Stroke> {
     turn_starts = place * spacing.steps_per_turn
     for left in 0..=6 {
       for steps in [0, 1, 2, 3, 4, 2 * spacing.steps_per_turn] {
-        var stroke = line_through([(30.0, 300.0, 240 - 4 * place - left), (790.0, 300.0, 0), (30.0, 400.0, 0)], spacing: spacing)
+        var stroke = line_through(
+          [(30.0, 300.0, 240 - 4 * place - left), (790.0, 300.0, 0), (30.0, 400.0, 0)],
+          spacing: spacing,
+        )
         stroke.steps[turn_starts + 2].water = 1
         stroke.steps = stroke.steps[..turn_starts + steps]
         strokes.push(stroke)

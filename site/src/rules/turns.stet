@@ -7,8 +7,9 @@ import ./tank { Pints, full_tank, share_out }
 pub const rinse = 4
 
 // The bather has the steps `from..to`, and uses `pints` of the hot water that was left for them. If
-// the line ended before their turn, they have no steps, and take their rinse where it stopped.
-pub data Turn { bather: Relative, from: Size, to: Size, pints: Pints }
+// the line ended before their turn, they have no steps, and take their rinse where it stopped. The
+// hot water reached the steps `from..cold_from`, and the rest come up as twigs.
+pub data Turn { bather: Relative, from: Size, cold_from: Size, to: Size, pints: Pints }
 
 // The first step of the turn at this place in the queue. The last bather has nobody waiting, and so
 // has all the rest of the line.
@@ -21,6 +22,27 @@ fn first_step(stroke: Stroke, place: Size) -> Size {
 fn demand(stroke: Stroke, place: Size) -> Pints {
   steps = stroke.steps[first_step(stroke, place)..first_step(stroke, place + 1)]
   min(rinse + steps.sum(step => Int(step.water)), full_tank)
+}
+
+// The step after the one on which the last of `hot` pints fell, or `to` if they last out the turn.
+fn first_cold_step(stroke: Stroke, from: Size, to: Size, hot: Pints) -> Size {
+  require from <= to <= stroke.steps.size
+  claim from <= result <= to
+  claim every step in from..to { (step < result) == (run_before(stroke, from, step) < hot) }
+
+  if hot == 0 { return from }
+  var run = rinse
+  for step in from..to {
+    run += stroke.steps[step].water
+    if run >= hot { return step + 1 }
+  }
+
+  to
+}
+
+// The water that has run by the time the shower comes to a step, in a turn that began at `from`.
+spec fn run_before(stroke: Stroke, from: Int, step: Int) -> Int {
+  if step == from { 0 } else { rinse + stroke.steps[from..step].sum(it => Int(it.water)) }
 }
 
 pub fn turns_of(stroke: Stroke) -> List<Turn> {
@@ -46,12 +68,22 @@ pub fn turns_of(stroke: Stroke) -> List<Turn> {
   claim pints_used(result) <= full_tank
   claim every i, turn in result { (turn.pints == 0) == (pints_used(result[..i]) == full_tank) }
 
+  // A step is cold exactly when the tank was empty before the shower came to it.
+  claim every turn in result { turn.from <= turn.cold_from <= turn.to }
+  claim every i, turn in result {
+    every step in turn.from..turn.to {
+      (step < turn.cold_from)
+        == (run_before(stroke, turn.from, step) < full_tank - pints_used(result[..i]))
+    }
+  }
+
   var turns = List<Turn>(), left: Pints = full_tank
   for place, bather in stroke.queue {
     pints = min(demand(stroke, place), left)
-    left -= pints
     (from, to) = (first_step(stroke, place), first_step(stroke, place + 1))
-    turns.push(Turn { bather, from, to, pints })
+    cold_from = first_cold_step(stroke, from, to, left)
+    turns.push(Turn { bather, from, cold_from, to, pints })
+    left -= pints
   }
 
   turns
