@@ -1,5 +1,5 @@
 import ./family { usual_queue }
-import ./samples { border_with_pauses, packet_of }
+import ./samples { border_with_pauses, line_through, packet_of, steady_zigzag }
 
 fn headline_after(pauses: [Int]) -> Text {
   advice_for(packet_of([border_with_pauses(pauses)])).headline
@@ -39,4 +39,41 @@ test "every note is about its own relative" {
   (relative, condition) = (each(Relative.all), each(Condition.all))
   notes = [unsown_note(relative), first_note(relative, condition), habit_note(relative, condition)]
   expect notes.all(text => text.starts_with(relative.title))
+}
+
+test "twigs after all six had hot water are one late frost, whoever used the most" {
+  stroke = each(
+    steady_zigzag(),
+    line_through([(30.0, 300.0, 216), (790.0, 300.0, 0)]),
+    line_through([(30.0, 300.0, 216), (666.0, 300.0, 0)]),
+  )
+  advice = advice_for(packet_of([stroke]))
+  expect advice.headline == "Late frost. Bring Uncle in sooner."
+  expect advice.tally == "1 sowing · 240 pints of hot water · 1 case of frost"
+}
+
+test "a late frost is the news even when all six have thrived" {
+  var stroke = border_with_pauses([36; 6])
+  stroke.move_to(790.0, 300.0)
+  expect advice_for(packet_of([stroke])).headline == "Late frost. Bring Uncle in sooner."
+}
+
+test "there's no frost if the line stops where the tank ran out" {
+  for (stroke, culprit) in [
+    (line_through([(30.0, 300.0, 0), (690.0, 300.0, 250)]), "Uncle"),
+    (line_through([(30.0, 300.0, 216), (660.0, 300.0, 50)]), "Grandmother"),
+    (line_through([(30.0, 300.0, 219)]), "Grandmother"),
+  ] {
+    advice = advice_for(packet_of([stroke]))
+    expect advice.headline == "No frost, but keep an eye on {culprit}."
+    expect advice.tally == "1 sowing · 240 pints of hot water · 0 cases of frost"
+  }
+}
+
+test "when some had no hot water, only they are counted" {
+  stroke =
+    line_through([(30.0, 300.0, 230), (240.0, 300.0, 50), (790.0, 300.0, 0)], spacing: :wreath)
+  advice = advice_for(packet_of([stroke]))
+  expect advice.headline == "Do not sow Mother behind Grandmother."
+  expect advice.tally == "1 sowing · 240 pints of hot water · 4 cases of frost"
 }

@@ -1,0 +1,44 @@
+// What the page shows when the tank runs out in the last turn.
+import test_tabs { BrowserTab, css, wait }
+import ./hands { advice_shown, move_to, open_packet, picture_shown, press_at, tally_shown }
+
+with test_tabs
+
+// The last bather empties the tank at (690, 300), and the line then goes on through these places.
+fn sow_and_go_on(tab: BrowserTab, places: [(F64, F64)]) {
+  press_at(tab, 30.0, 300.0)
+  move_to(tab, 690.0, 300.0)
+  wait(5s)
+  for (x, y) in places { move_to(tab, x, y) }
+  tab.pointer_up()
+}
+
+const long_way_round = [(790.0, 300.0), (790.0, 560.0), (30.0, 560.0)]
+
+test "a late frost is reported, stays in the tally, and is brought back by Undo or a reload" {
+  set_time_limit(2m)
+  tab = open_packet()
+  sow_and_go_on(tab, long_way_round)
+  expect tab.texts(css(".share b")) == ["4", "4", "4", "4", "4", "220"]
+  (picture, advice) = (picture_shown(tab), advice_shown(tab))
+  expect advice[0] == "Late frost. Bring Uncle in sooner."
+  expect advice[6] == "Uncle should not be boiled."
+  expect tally_shown(tab) == "1 sowing · 240 pints of hot water · 1 case of frost"
+
+  press_at(tab, 30.0, 100.0)
+  move_to(tab, 790.0, 100.0)
+  tab.pointer_up()
+  expect advice_shown(tab)[0] == "A fair crop. Nobody is satisfied."
+  expect tally_shown(tab) == "2 sowings · 264 pints of hot water · 1 case of frost"
+  tab.click("Undo")
+  expect (picture_shown(tab), advice_shown(tab)) == (picture, advice)
+  tab.reload()
+  expect (picture_shown(tab), advice_shown(tab)) == (picture, advice)
+}
+
+test "a late frost names whoever was last in the queue" {
+  tab = open_packet()
+  for _ in 0..2 { tab.click("Send the first to the back") }
+  sow_and_go_on(tab, long_way_round)
+  expect advice_shown(tab)[0] == "Late frost. Bring the Teenager in sooner."
+}
