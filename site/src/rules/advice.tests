@@ -1,5 +1,7 @@
 import ./family { usual_queue }
-import ./samples { border_with_pauses, line_through, packet_of, steady_zigzag }
+import ./growth { grow }
+import ./samples { Doodle, border_with_pauses, close_calls, line_through, packet_of, steady_zigzag }
+import ./stroke { Spacing, Stroke }
 
 fn headline_after(pauses: [Int]) -> Text {
   advice_for(packet_of([border_with_pauses(pauses)])).headline
@@ -76,4 +78,25 @@ test "when some had no hot water, only they are counted" {
   advice = advice_for(packet_of([stroke]))
   expect advice.headline == "Do not sow Mother behind Grandmother."
   expect advice.tally == "1 sowing · 240 pints of hot water · 4 cases of frost"
+}
+
+fn expect_frost_reported_as_grown(stroke: Stroke) {
+  (plants, advice) = (grow(stroke), advice_for(packet_of([stroke])))
+  has_twigs = plants.any(plant => plant.stem.any(node => node.is_frozen()))
+  without_bloom = plants.count(plant => plant.condition == :frozen)
+  cases = if has_twigs { max(without_bloom, 1) } else { 0 }
+  expect advice.tally.contains("· {cases} case")
+
+  late_frost = "Late frost. Bring {stroke.queue[5].in_sentence()} in sooner."
+  expect (advice.headline == late_frost) == (has_twigs and without_bloom == 0)
+  is_blaming = ["Do not sow", "For best results"].any(words => advice.headline.starts_with(words))
+  expect is_blaming == (without_bloom > 0)
+}
+
+test "frost is reported exactly when some has come up" (doodle: Doodle) {
+  expect_frost_reported_as_grown(doodle.stroke())
+}
+
+test "frost is reported to the last pint and the last step" {
+  for stroke in close_calls(each(Spacing.all)) { expect_frost_reported_as_grown(stroke) }
 }
