@@ -1,7 +1,7 @@
 // The growing advice that's printed on the packet.
 import ./family { Relative, family_size }
 import ./packet { Packet }
-import ./turns { Condition, Turn, condition_after, pints_used, turns_of }
+import ./turns { Condition, Turn, condition_after, has_late_frost, pints_used, turns_of }
 
 // Coming up the same way this many times running is a habit, and gets firmer advice.
 const habit_length = 3
@@ -30,6 +30,10 @@ fn headline(sowings: [List<Turn>]) -> Text {
     return "Do not sow {victim.bather.in_sentence()} behind {culprit}."
   }
 
+  if has_late_frost(latest) {
+    return "Late frost. Bring {latest[family_size - 1].bather.in_sentence()} in sooner."
+  }
+
   if condition_after(thirstiest.pints) == :modest { return "A fair crop. Nobody is satisfied." }
   if latest.all(turn => condition_after(turn.pints) != :modest) {
     return "All six have thrived. This should not be relied upon."
@@ -51,12 +55,20 @@ fn note(relative: Relative, sowings: [List<Turn>]) -> Text {
 fn tally(sowings: [List<Turn>]) -> Text {
   if sowings.is_empty() { return "Contents: six relatives. Towels included." }
   pints = sowings.sum(turns => pints_used(turns))
-  frozen = sowings.sum(turns => turns.count(turn => condition_after(turn.pints) == :frozen))
+  cases = sowings.sum(turns => cases_of_frost(turns))
   [
     sowings.size.with_noun("sowing", "sowings"),
     "{pints.with_commas()} pints of hot water",
-    frozen.with_noun("case of frost", "cases of frost"),
+    cases.with_noun("case of frost", "cases of frost"),
   ].join(" · ")
+}
+
+fn cases_of_frost(turns: [Turn]) -> Int {
+  // Frost is counted exactly when someone had no hot water, or a step of the line was cold.
+  claim (result > 0) == turns.any(turn => turn.pints == 0 or turn.cold_from < turn.to)
+
+  if has_late_frost(turns) { return 1 }
+  turns.count(turn => condition_after(turn.pints) == :frozen)
 }
 
 table unsown_note(relative: Relative) -> Str {

@@ -91,6 +91,11 @@ pub fn turns_of(stroke: Stroke) -> List<Turn> {
 
 pub fn pints_used(turns: [Turn]) -> Int { turns.sum(turn => Int(turn.pints)) }
 
+// Everyone had some hot water, and yet the line went on after the tank ran out.
+pub fn has_late_frost(turns: [Turn]) -> Bool {
+  turns.all(turn => turn.pints > 0) and turns.any(turn => turn.cold_from < turn.to)
+}
+
 // The place in the queue of whoever is under the shower at the end of the line.
 pub fn current_place(stroke: Stroke) -> Size {
   min((stroke.steps.size - 1) / stroke.spacing.steps_per_turn, family_size - 1)
