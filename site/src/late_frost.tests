@@ -1,6 +1,8 @@
 // What the page shows when the tank runs out in the last turn.
 import test_tabs { BrowserTab, css, wait }
-import ./hands { advice_shown, move_to, open_packet, picture_shown, press_at, tally_shown }
+import ./hands {
+  advice_shown, color_in_bed, is_blue, move_to, open_packet, picture_shown, press_at, tally_shown,
+}
 
 with test_tabs
 
@@ -41,4 +43,15 @@ test "a late frost names whoever was last in the queue" {
   for _ in 0..2 { tab.click("Send the first to the back") }
   sow_and_go_on(tab, long_way_round)
   expect advice_shown(tab)[0] == "Late frost. Bring the Teenager in sooner."
+}
+
+test "a late frost shows even if the line ends within the bloom" {
+  tab = open_packet()
+  sow_and_go_on(tab, [])
+  expect advice_shown(tab)[0] == "No frost, but keep an eye on Uncle."
+  expect not is_blue(color_in_bed(tab, 730.0, 300.0))
+  tab.click("Undo")
+  sow_and_go_on(tab, [(740.0, 300.0)])
+  expect advice_shown(tab)[0] == "Late frost. Bring Uncle in sooner."
+  expect is_blue(color_in_bed(tab, 730.0, 300.0))
 }
