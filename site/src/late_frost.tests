@@ -1,8 +1,13 @@
 // What the page shows when the tank runs out in the last turn.
+import json
+import math { tau }
 import test_tabs { BrowserTab, css, wait }
 import ./hands {
   advice_shown, color_in_bed, is_blue, move_to, open_packet, picture_shown, press_at, tally_shown,
 }
+import ./rules/point { Point }
+import ./rules/samples { line_through, packet_of }
+import ./rules/stroke { Spacing }
 
 with test_tabs
 
@@ -54,4 +59,34 @@ test "a late frost shows even if the line ends within the bloom" {
   sow_and_go_on(tab, [(740.0, 300.0)])
   expect advice_shown(tab)[0] == "Late frost. Bring Uncle in sooner."
   expect is_blue(color_in_bed(tab, 730.0, 300.0))
+}
+
+test "a kept packet reports frost exactly when there's ice to see, whatever blooms crowd the line" {
+  set_time_limit(3m)
+  spacing = each(Spacing.all)
+  tab = open_packet()
+  tab.resize(1280, 800, pixel_ratio: 2.0)  // A twig is thin.
+  turn = 6.0 * F64(spacing.steps_per_turn)
+
+  // Either Uncle's bloom is huge, or Baby's is nearly as large and lies on top of it.
+  for babys_pause in [0, 100] {
+    for cold_steps in [0, 1, 6] {
+      x = 30.0 + 3.0 * turn
+      tip = Point(x + 6.0 * F64(cold_steps), 300.0)
+      stops = [
+        (30.0 + 2.0 * turn, 300.0, 0),
+        (30.0, 300.0, 0),
+        (x - 6.0, 300.0, babys_pause),
+        (x, 300.0, 240),
+        (tip.x, tip.y, 0),
+      ]
+      tab.store(:local, "packet", json.encode(packet_of([line_through(stops, spacing: spacing)])))
+      round_tip =
+        List.filled_by(72, i => tip + Point.polar(tau * F64(i) / 72.0, 21.0 * spacing.plant_scale))
+      shows_ice = round_tip.any(at => is_blue(color_in_bed(tab, at.x, at.y)))
+      expect shows_ice == (cold_steps > 0)
+      expect tally_shown(tab)
+        .ends_with(if shows_ice { "1 case of frost" } else { "0 cases of frost" })
+    }
+  }
 }
