@@ -9,11 +9,20 @@ import ./leaves { draw_leaf }
 const bark = 0x707070
 const ice = 0xf4f4f4
 
-pub fn draw_twigs(pen: Pen, plant: Plant) {
-  first_frozen = plant.stem.find_where(node => node.is_frozen()) else return
-  joints = joints_of(plant.stem[max(first_frozen - 1, 0)..])
+const joints_in_tip = 4
+
+pub fn draw_twigs(pen: Pen, plant: Plant) { draw_joints(pen, plant, joints_of(plant), 0) }
+
+pub fn draw_frozen_tip(pen: Pen, plant: Plant) {
+  joints = joints_of(plant)
+  draw_joints(pen, plant, joints, max(joints.size - joints_in_tip, 0))
+}
+
+fn draw_joints(pen: Pen, plant: Plant, joints: [Node], from: Size) {
+  if joints.is_empty() { return }
   brush = Brush.dip(pen, 1.0)
-  for i, joint in joints {
+  for i in from..joints.size {
+    joint = joints[i]
     size = (22.0 + 14.0 * scatter(i)) * plant.scale
     brush.part(
       joint.at,
@@ -24,13 +33,15 @@ pub fn draw_twigs(pen: Pen, plant: Plant) {
     brush.part(joint.at, joint.heading + side(i) * pi / 3.0, size, () => draw_twig(brush))
   }
 
-  branch = path_through(joints.map(joint => joint.at))
+  branch = path_through(joints[from..].map(joint => joint.at))
   brush.tube(branch, bark, 3.4 * plant.scale)
   brush.line(branch, ice, 0.9 * plant.scale)
 }
 
 // A frozen stem bends only at every third node.
-fn joints_of(stem: [Node]) -> List<Node> {
+fn joints_of(plant: Plant) -> List<Node> {
+  first_frozen = plant.stem.find_where(node => node.is_frozen()) else return []
+  stem = plant.stem[max(first_frozen - 1, 0)..]
   stem.chunks(3).map(nodes => nodes[0]) + stem[stem.size - 1..]
 }
 

@@ -1,12 +1,13 @@
 // Puts the plants of one stroke together.
 import math { pi }
+import ../rules/family { family_size }
 import ../rules/growth { Plant, grow }
 import ../rules/stroke { Stroke }
 import ./blooms { draw_bloom }
 import ./brush { Brush }
 import ./faces { draw_face }
 import ./foliage { draw_stem }
-import ./frost { draw_frozen_bloom, draw_twigs }
+import ./frost { draw_frozen_bloom, draw_frozen_tip, draw_twigs }
 import ./ink { Pen }
 import ./paper { in_bed }
 import ./shoots { draw_shoots }
@@ -19,6 +20,13 @@ pub fn draw_stroke(pen: Pen, stroke: Stroke) {
 // The largest plants go at the back, and all the faces in front, so that nobody is smothered.
 pub fn stack_plants(pen: Pen, plants: [Plant], draw: fn(Plant)) {
   for plant in plants.sorted_by(plant => -plant.vigor) { draw(plant) }
+
+  // If even the last in the queue blooms, their twigs are all the frost that there is. The advice
+  // reports it, so its tip pokes through any blooms that would hide it.
+  if plants.get(family_size - 1) is some(last) and last.condition != :frozen {
+    draw_frozen_tip(pen, last)
+  }
+
   for plant in plants { draw_face(pen, plant.relative, plant.face, plant.scale) }
 }
 
