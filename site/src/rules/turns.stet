@@ -79,6 +79,8 @@ pub fn turns_of(stroke: Stroke) -> List<Turn> {
 
   var turns = List<Turn>(), left: Pints = full_tank
   for place, bather in stroke.queue {
+    invariant left == full_tank - pints_used(turns)
+
     pints = min(demand(stroke, place), left)
     (from, to) = (first_step(stroke, place), first_step(stroke, place + 1))
     cold_from = first_cold_step(stroke, from, to, left)
