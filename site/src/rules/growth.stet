@@ -40,6 +40,26 @@ pub data Plant {
 pub fn Plant.bloom_radius(self) -> F64 { (29.0 + 86.0 * @vigor) * @scale }
 
 pub fn grow(stroke: Stroke) -> List<Plant> {
+  // Everyone comes up, in the queue's order.
+  claim result.size == family_size
+  claim every i, plant in result { plant.relative == stroke.queue[i] and plant.stem.size > 0 }
+
+  // Each is as warm as their turn.
+  spec taken = turns_of(stroke)
+  claim every i, plant in result {
+    is_as_warm_as(plant, taken[i], full_tank - pints_used(taken[..i]))
+  }
+
+  claim every i, plant in result { is_frozen_where_cold(plant.stem, taken[i]) }
+
+  // Warmth never comes back: behind someone who's frozen, everyone is.
+  claim every i in 1..family_size {
+    if result[i - 1].condition == :frozen { result[i].condition == :frozen }
+  }
+
+  // The size of a face doesn't depend on the water.
+  claim every plant in result { plant.scale == stroke.spacing.plant_scale }
+
   turns = turns_of(stroke)
   var plants = List<Plant>()
   for place, turn in turns {
@@ -49,7 +69,30 @@ pub fn grow(stroke: Stroke) -> List<Plant> {
   plants
 }
 
+// `hot` is what was in the tank when the turn began.
+spec fn is_as_warm_as(plant: Plant, turn: Turn, hot: Int) -> Bool {
+  plant.condition == condition_after(turn.pints)
+    and identical(plant.vigor, vigor_from(F64(turn.pints)))
+    and plant.chill == chill_at(hot)
+}
+
+// A stem has a node for each step of its turn, and the cold steps are the frozen ones. A sprig in a
+// posy has no steps, and is all leaves or all twigs.
+spec fn is_frozen_where_cold(stem: [Node], turn: Turn) -> Bool {
+  if turn.from < turn.to {
+    stem.size == turn.to - turn.from
+      and every i, node in stem { node.is_frozen() == (turn.from + i >= turn.cold_from) }
+  } else {
+    every node in stem { node.is_frozen() == (turn.pints == 0) }
+  }
+}
+
 fn grow_one(stroke: Stroke, turn: Turn, hot: Int, ahead: [Plant]) -> Plant {
+  proved require (hot <= 0) == (turn.pints == 0)
+  claim result.relative == turn.bather and result.stem.size > 0
+  claim is_as_warm_as(result, turn, hot) and is_frozen_where_cold(result.stem, turn)
+  claim result.scale == stroke.spacing.plant_scale
+
   scale = stroke.spacing.plant_scale
   (vigor, chill) = (vigor_from(F64(turn.pints)), chill_at(hot))
   warmth = warmth_by_step(stroke, turn)
@@ -77,7 +120,13 @@ fn grow_one(stroke: Stroke, turn: Turn, hot: Int, ahead: [Plant]) -> Plant {
 
 fn vigor_from(pints: F64) -> F64 { (pints / F64(full_tank)).pow(0.7) }
 
-pub fn chill_at(hot: Int) -> F64 { 1.0 - F64(hot.clamp(0, tepid_pints)) / F64(tepid_pints) }
+pub fn chill_at(hot: Int) -> F64 {
+  // Only an empty tank freezes anything, and nothing is blue until the water is tepid.
+  claim 0.0 <= result <= 1.0
+  claim (result == 1.0) == (hot <= 0) and (result == 0.0) == (hot >= tepid_pints)
+
+  1.0 - F64(hot.clamp(0, tepid_pints)) / F64(tepid_pints)
+}
 
 // A step's place, averaged with its neighbors' to take out the shake of the hand. The ends of the
 // line stand in for any steps beyond them.
@@ -98,6 +147,9 @@ fn heading_at(stroke: Stroke, index: Int) -> F64 {
 }
 
 fn stem_on_line(stroke: Stroke, turn: Turn, warmth: [Pints], hot: Int) -> List<Node> {
+  claim result.size == warmth.size
+  claim every i, node in result { node.is_frozen() == (turn.from + i >= turn.cold_from) }
+
   var stem = List<Node>(), left = hot - rinse
   for i, pints in warmth {
     step = turn.from + i
@@ -156,6 +208,8 @@ fn place_in_posy(stroke: Stroke, ahead: [Plant]) -> Point {
 
 // A sprig in a posy comes out from behind the last bloom on the line, and doesn't cross it.
 fn sprig(from: Point, to: Point, chill: F64, host: Plant) -> List<Node> {
+  claim result.size > 0 and every node in result { identical(node.chill, chill) }
+
   span = to - from
   count = (span.length() / stride).to_int_clamped(low: 0)
   on_the_way = List

@@ -17,6 +17,29 @@ test "lingering makes a huge bloom just there, and frozen twigs of everyone behi
   }
 }
 
+// The prover can't follow `pow`, so this tries every amount that the second bather can be left.
+test "each pint that's used by one bather makes their bloom larger, and the next one's smaller" {
+  spacing = each(Spacing.all)
+  next_turn = 30.0 + 6.0 * F64(spacing.steps_per_turn)
+  sowings = List.filled_by(
+    237,
+    pause => grow(line_through([(30.0, 300.0, pause), (next_turn, 300.0, 240)], spacing: spacing)),
+  )
+  for i in 1..sowings.size {
+    expect sowings[i][0].bloom_radius() > sowings[i - 1][0].bloom_radius()
+    expect sowings[i][1].bloom_radius() < sowings[i - 1][1].bloom_radius()
+  }
+
+  expect sowings[236][0].vigor == 1.0 and sowings[236][1].vigor == 0.0
+}
+
+test "a stem is most vigorous where the shower lingered, and turns blue as the tank runs low" {
+  [rose, vine, ..] = grow(border_with_pauses([224, 0])) else panic("there are six")
+  expect rose.stem.max_by(node => node.vigor)?.at == Point(90.0, 300.0)
+  expect rose.stem[0].vigor == 0.0 and rose.stem[20].vigor == 0.0
+  expect (rose.chill, rose.stem[10].chill, rose.stem[11].chill, vine.chill) == (0.0, 0.0, 0.5, 0.5)
+}
+
 test "a tap makes a posy of six green sprigs" {
   plants = grow(Stroke.begin(usual_queue, :border, 400.0, 300.0))
   expect plants.map(plant => plant.relative) == usual_queue

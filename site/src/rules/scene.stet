@@ -11,6 +11,10 @@ pub data Scene { turns: List<Turn>, plants: List<Plant>, waiting: List<Relative>
 
 // The moment when the relative at this place in the queue is under the water.
 pub fn scene_at(stroke: Stroke, place: Size) -> Scene {
+  // Everyone has either come up or is still waiting, in the queue's order.
+  claim result.plants.map(plant => plant.relative) + result.waiting == stroke.queue
+  claim result.plants.size == place + 1 and result.turns == turns_of(stroke)[..place + 1]
+
   plants = grow(stroke)
   tip = stroke.last_step()
   Scene {

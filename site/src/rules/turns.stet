@@ -117,3 +117,10 @@ pub table condition_after(pints: Pints) -> Condition {
   35..=69 => :flourishing
   else    => :steaming
 }
+
+// A single pint keeps the frost off, and more never does a plant harm.
+claim every pints: Pints { (condition_after(pints) == :frozen) == (pints == 0) }
+
+claim every pints in 1..=full_tank {
+  Int(condition_after(pints - 1)) <= Int(condition_after(pints))
+}

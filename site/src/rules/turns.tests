@@ -11,6 +11,14 @@ test "hurrying gives all six a modest sprig" {
   expect condition_after(4) == :modest
 }
 
+test condition_after {
+  1  => :modest
+  34 => :modest
+  35 => :flourishing
+  69 => :flourishing
+  70 => :steaming
+}
+
 test "lingering costs those behind, and not those ahead" {
   expect pints_after([10, 10, 10, 10, 10, 10]) == [14, 14, 14, 14, 14, 14]
   expect pints_after([10, 200, 10, 10, 10, 10]) == [14, 204, 14, 8, 0, 0]
