@@ -51,14 +51,18 @@ pub fn grow(stroke: Stroke) -> List<Plant> {
   }
 
   claim every i, plant in result { is_frozen_where_cold(plant.stem, taken[i]) }
+  claim every i, plant in result { is_joined_where_warm(plant, taken[i]) }
 
   // Warmth never comes back: behind someone who's frozen, everyone is.
   claim every i in 1..family_size {
     if result[i - 1].condition == :frozen { result[i].condition == :frozen }
   }
 
-  // The size of a face doesn't depend on the water.
-  claim every plant in result { plant.scale == stroke.spacing.plant_scale }
+  // A face's size doesn't depend on the water. It's inside the bed, and clear of the others.
+  spec scale = stroke.spacing.plant_scale
+  claim every i, plant in result {
+    plant.scale == scale and has_room(plant.face, result[..i], scale)
+  }
 
   turns = turns_of(stroke)
   var plants = List<Plant>()
@@ -87,11 +91,25 @@ spec fn is_frozen_where_cold(stem: [Node], turn: Turn) -> Bool {
   }
 }
 
+spec fn is_joined_where_warm(plant: Plant, turn: Turn) -> Bool {
+  turn.cold_from <= turn.from
+    or any node in plant.stem { identical(node.at, plant.neck) and not node.is_frozen() }
+}
+
+spec fn has_room(face: Point, others: [Plant], scale: F64) -> Bool {
+  room = face_room * scale
+  room <= face.x <= F64(bed_width) - room
+    and room <= face.y <= F64(bed_height) - room
+    and every other in others { (other.face - face).length() >= 2.0 * room }
+}
+
 fn grow_one(stroke: Stroke, turn: Turn, hot: Int, ahead: [Plant]) -> Plant {
-  proved require (hot <= 0) == (turn.pints == 0)
+  proved require (hot <= 0) == (turn.pints == 0) and turn.cold_from <= turn.to
   claim result.relative == turn.bather and result.stem.size > 0
   claim is_as_warm_as(result, turn, hot) and is_frozen_where_cold(result.stem, turn)
+  claim is_joined_where_warm(result, turn)
   claim result.scale == stroke.spacing.plant_scale
+  claim has_room(result.face, ahead, stroke.spacing.plant_scale)
 
   scale = stroke.spacing.plant_scale
   (vigor, chill) = (vigor_from(F64(turn.pints)), chill_at(hot))
@@ -148,6 +166,7 @@ fn heading_at(stroke: Stroke, index: Int) -> F64 {
 
 fn stem_on_line(stroke: Stroke, turn: Turn, warmth: [Pints], hot: Int) -> List<Node> {
   claim result.size == warmth.size
+  claim every i, node in result { identical(node.at, position(stroke, turn.from + i)) }
   claim every i, node in result { node.is_frozen() == (turn.from + i >= turn.cold_from) }
 
   var stem = List<Node>(), left = hot - rinse
