@@ -3,14 +3,21 @@ import extra/undo { History }
 import ./packet { Packet }
 import ./stroke { Stroke }
 
-pub type Draft { pub readonly packet: Packet, history: History<Packet> }
-  claim @history.max_steps > 0
+part proofs/draft
 
-pub fn Draft.new() -> Draft { Draft { packet: Packet {}, history: History<Packet>.new() } }
+pub type Draft { pub readonly packet: Packet, history: History<Packet> }
+  claim @history.max_steps == 1000
+
+pub fn Draft.new() -> Draft {
+  claim result.packet.strokes.is_empty() and not result.can_undo() and not result.can_redo()
+
+  Draft { packet: Packet {}, history: History<Packet>.new() }
+}
 
 // Takes up a saved packet as if it had just been drawn, so that its strokes can still be undone.
 pub fn Draft.resume(packet: Packet) -> Draft {
   claim result.packet == packet
+  claim result.can_undo() == (packet.strokes.size > 0) and not result.can_redo()
 
   var draft = Draft()
   for stroke in packet.strokes { draft.sow(stroke) }
@@ -23,39 +30,89 @@ pub fn Draft.can_redo(self) -> Bool { @history.can_redo() }
 
 pub fn Draft.sow(edit self, take stroke: Frozen<Stroke>) {
   claim @packet.strokes == old @packet.strokes + [stroke]
+  claim is_one_step_after(self, old self) and not @can_redo()
 
   @history.record(@packet)
   @packet.strokes.push(stroke)
+  proof keeps_the_past(self, old self)
 }
 
 pub fn Draft.clear(edit self) {
   claim @packet.strokes.is_empty()
+  claim if old @packet.strokes.is_empty() {
+    identical(self, old self)
+  } else {
+    is_one_step_after(self, old self) and not @can_redo()
+  }
 
   if @packet.strokes.is_empty() { return }
   @history.record(@packet)
   @packet = Packet {}
+  proof keeps_the_past(self, old self)
 }
 
-pub fn Draft.undo(edit self) { @history.undo(edit @packet) }
+pub fn Draft.undo(edit self) {
+  // What it brings back is claimed by `sow`, `clear` and `redo`.
+  claim if old @can_undo() { @can_redo() } else { identical(self, old self) }
 
-pub fn Draft.redo(edit self) { @history.redo(edit @packet) }
+  @history.undo(edit @packet)
+}
 
-// The page doesn't call these two. They're here for their claims, which are about any draft at all.
-pub fn sow_undo_and_redo(edit draft: Draft, stroke: Frozen<Stroke>) -> (Packet, Packet) {
-  claim identical(result.0, old draft.packet)
-  claim result.1.strokes == old draft.packet.strokes + [stroke]
+pub fn Draft.redo(edit self) {
+  // One Undo takes back a Redo, history and all.
+  claim identical(if old @can_redo() { undone(self) } else { self }, old self)
 
-  draft.sow(stroke)
+  @history.redo(edit @packet)
+}
+
+// A claim can't edit a draft, so these two take the page's own step on a copy.
+fn undone(take draft: Draft) -> Draft {
   draft.undo()
-  undone = copy draft.packet
+  draft
+}
+
+fn redone(take draft: Draft) -> Draft {
   draft.redo()
-  (undone, draft.packet)
+  draft
 }
 
-pub fn clear_and_undo(edit draft: Draft) {
-  require not draft.packet.strokes.is_empty()
-  claim identical(draft.packet, old draft.packet)
+spec fn after_undos(draft: Draft, count: Int) -> Draft {
+  if count <= 0 { draft } else { after_undos(undone(draft), count - 1) }
+}
 
-  draft.clear()
-  draft.undo()
+spec fn after_redos(draft: Draft, count: Int) -> Draft {
+  if count <= 0 { draft } else { redone(after_redos(draft, count - 1)) }
+}
+
+// One Undo brings back the earlier packet. Unless the history was full, each further Undo, however
+// many, brings back just what it would have before.
+spec fn is_one_step_after(later: Draft, earlier: Draft) -> Bool {
+  later.can_undo()
+    and identical(undone(later).packet, earlier.packet)
+    and (is_full(earlier) or every count: Size { undoes_alike(undone(later), earlier, count) })
+}
+
+spec fn undoes_alike(a: Draft, b: Draft, count: Int) -> Bool {
+  identical(after_undos(a, count).packet, after_undos(b, count).packet)
+    and after_undos(a, count).can_undo() == after_undos(b, count).can_undo()
+}
+
+// Any run of Undos is taken back by as many Redos, history and all.
+pub proof fn redos_take_back_undos(draft: Draft, count: Size) {
+  require count == 0 or after_undos(draft, count - 1).can_undo()
+  claim identical(after_redos(after_undos(draft, count), count), draft)
+  claim count == 0 or draft.can_undo()
+
+  if count > 0 { redos_take_back_undos(undone(draft), count - 1) }
+}
+
+// A History doesn't say how many steps it has. It's full if recording another would forget one.
+fn is_full(draft: Draft) -> Bool {
+  draft.can_undo() and recorded(undone(undone(recorded(draft)))) != recorded(undone(draft))
+}
+
+// Recording also forgets what could be redone, which leaves only the past to compare.
+fn recorded(take draft: Draft) -> Draft {
+  draft.history.record(draft.packet)
+  draft
 }
