@@ -1,5 +1,8 @@
 // Ways for the page tests to draw and to look, in the bed's own coordinates.
+import json
 import test_tabs { BrowserTab, TestColor, css, open_blank_tab, wait }
+import ./rules/samples { packet_of }
+import ./rules/stroke { Stroke }
 
 // At this rate, each frame runs 25 pints, and a long shower is quick to test.
 pub fn open_packet(browser: Str = "tab") -> BrowserTab {
@@ -33,6 +36,14 @@ pub fn sow_border(tab: BrowserTab, y: F64, pause: Duration = 0s, place: Int = 0)
   move_to(tab, 782.0, y)
   tab.pointer_up()
 }
+
+// The page takes up these strokes as if another tab had drawn them.
+pub fn put_in_packet(tab: BrowserTab, strokes: [Stroke]) {
+  tab.store(:local, "packet", json.encode(packet_of(strokes)))
+}
+
+// Takes the shower out of the picture.
+pub fn hang_up(tab: BrowserTab) { tab.hover("Send the first to the back") }
 
 pub fn color_in_bed(tab: BrowserTab, x: F64, y: F64, layer: Str = "#plants") -> TestColor {
   scale = zoom(tab)

@@ -1,9 +1,11 @@
 import test_tabs { BrowserTab, wait }
-import ./hands { open_packet, sow_border }
+import ./bitmap { Bitmap, pixels_differing, read_png }
+import ./hands { advice_shown, open_packet, press_at, put_in_packet, sow_border }
+import ./rules/samples { border_with_pauses, tangle }
 
 with test_tabs
 
-fn saved_picture(tab: BrowserTab) -> List<u8> {
+pub fn saved_picture(tab: BrowserTab) -> List<u8> {
   count = tab.downloads().size
   tab.click("Save as a picture")
 
@@ -28,4 +30,54 @@ test "the packet is saved as a PNG of what's been drawn, which Undo restores byt
   tab.click("Undo")
   tab.click("Undo")
   expect saved_picture(tab) == first
+}
+
+// The headline, the six notes without their faces, and the tally, as `advice_shown` lists them.
+fn lines_of_advice(picture: Bitmap) -> List<Bitmap> {
+  notes = List.filled_by(6, i => picture.crop(180 + 820 * (i / 3), 1804 + 60 * (i % 3), 730, 60))
+  [picture.crop(90, 1730, 1620, 70)] + notes + [picture.crop(90, 2004, 1620, 48)]
+}
+
+fn is_printed(line: Bitmap) -> Bool {
+  middle = line.rows.size / 2
+  List.filled_by(line.width, x => line.color(x, middle)).count(color => color.g < 100) > 50
+}
+
+test "the saved picture has every line of advice, and each changes exactly when its words do" {
+  set_time_limit(3m)
+  tab = open_packet()
+  var seen = List<(List<Text>, List<Bitmap>)>()
+
+  // No two lines change in the same pattern, so none can be printed in another's place.
+  for pauses in [
+    [0, 0, 0, 0, 0, 0],
+    [40, 0, 0, 35, 35, 0],
+    [0, 45, 0, 31, 0, 34],
+    [0, 0, 0, 0, 0, 1],
+    [0, 0, 31, 0, 31, 31],
+  ] {
+    put_in_packet(tab, [border_with_pauses(pauses)])
+    (words, lines) = (advice_shown(tab), lines_of_advice(read_png(saved_picture(tab))))
+    expect words.size == 8 and lines.all(is_printed)
+    for (earlier_words, earlier_lines) in seen {
+      for i in 0..8 {
+        expect (pixels_differing(lines[i], earlier_lines[i]) == 0) == (words[i] == earlier_words[i])
+      }
+    }
+
+    seen.push((words, lines))
+  }
+}
+
+test "a picture that's saved while the page is still painting or rinsing has all of the packet" {
+  set_time_limit(2m)
+  tab = open_packet()
+  put_in_packet(tab, tangle(16))
+  press_at(tab, 400.0, 300.0)
+  tab.pointer_up()
+  expect tab.is_visible("Hot. The Teenager is in.")
+  early = saved_picture(tab)
+  wait(5s)
+  expect tab.is_visible("Hot. The bathroom is free.")
+  expect saved_picture(tab) == early
 }

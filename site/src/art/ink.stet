@@ -91,6 +91,9 @@ pub fn print(
 ) {
   pen.font =
     "{style} 'Iowan Old Style', 'Palatino Linotype', Palatino, Georgia, 'Times New Roman', serif"
+
+  // Otherwise a canvas on the page spaces its letters differently from the one that's saved.
+  pen.text_rendering = :geometric_precision
   pen.text_align = align
   pen.fill_style = color
   pen.fill_text(text, at.x, at.y, room)

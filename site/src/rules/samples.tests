@@ -52,9 +52,8 @@ pub data Doodle { spacing: Spacing, sent_to_back: u8, stops: List<(BedX, BedY, u
   where stops.size > 0
 
 pub fn Doodle.stroke(self) -> Stroke {
-  first = Int(@sent_to_back) % 6
   stops = @stops.map(((x, y, pints)) => (F64(x), F64(y), Int(pints)))
-  line_through(stops, spacing: @spacing, queue: usual_queue[first..] + usual_queue[..first])
+  line_through(stops, spacing: @spacing, queue: queue_from(@sent_to_back))
 }
 
 // What doodles seldom hit on: a bather steps in with about a rinse left in the tank, and the line
@@ -77,6 +76,21 @@ pub fn close_calls(spacing: Spacing) -> List<Stroke> {
   }
 
   strokes
+}
+
+// Strokes of every spacing and warmth, which cross each other and run off the edges of the bed. So
+// one that's left out, painted twice or painted out of order changes the picture.
+pub fn tangle(count: Size) -> List<Stroke> {
+  List.filled_by(count, i => {
+    (x, y) = (F64(i * 173 % 820), F64(i * 277 % 620))
+    stops = [(x, y, i * 37 % 90), (x + 90.0, y, i * 71 % 200), (820.0 - x, 620.0 - y, 0)]
+    line_through(stops, spacing: Spacing.all[i % 3], queue: queue_from(i))
+  })
+}
+
+// The usual queue, after this many have been sent to the back.
+pub fn queue_from(sent_to_back: Int) -> Queue {
+  usual_queue[sent_to_back % 6..] + usual_queue[..sent_to_back % 6]
 }
 
 pub fn packet_of(strokes: [Stroke]) -> Packet {
