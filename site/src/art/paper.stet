@@ -15,6 +15,9 @@ pub const bed_size = Point(F64(bed_width), F64(bed_height))
 const middle = packet_size.x / 2.0
 
 pub fn draw_paper(pen: Pen, advice: Advice) {
+  claim never uses Clock
+  claim never uses Random
+
   ink.set_outline(pen, ink.black, 1.2)
   ink.wash(pen, ink.box(0.0, 0.0, packet_size.x, packet_size.y), ink.paper)
   ink.line(pen, frame(Point {}, packet_size, -14.0), ink.red, 5.0)

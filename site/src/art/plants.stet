@@ -1,6 +1,6 @@
 // Puts the plants of one stroke together.
 import math { pi }
-import ../rules/family { family_size }
+import ../rules/family { Relative, family_size }
 import ../rules/growth { Plant, grow }
 import ../rules/stroke { Stroke }
 import ./blooms { draw_bloom }
@@ -14,11 +14,26 @@ import ./shoots { draw_shoots }
 import ./steam { draw_steam }
 
 pub fn draw_stroke(pen: Pen, stroke: Stroke) {
+  // Undo repaints a stroke, so it has to come out the same each time.
+  claim never uses Clock
+  claim never uses Random
+
+  // All six faces are drawn, at a size that doesn't depend on the water, and no plant covers one.
+  claim every relative: Relative {
+    draw_face(relative: relative, scale: stroke.spacing.plant_scale) called
+  }
+
+  claim before draw_plant { draw_face never called }
+  claim before draw_frozen_tip { draw_face never called }
+
   in_bed(pen, () => stack_plants(pen, grow(stroke), plant => draw_plant(pen, plant)))
 }
 
 // The largest plants go at the back, and all the faces in front, so that nobody is smothered.
 pub fn stack_plants(pen: Pen, plants: [Plant], draw: fn(Plant)) {
+  // Each plant gets its own relative's face.
+  claim every plant in plants { draw_face(_, plant.relative, plant.face, plant.scale) called }
+
   for plant in plants.sorted_by(plant => -plant.vigor) { draw(plant) }
 
   // If even the last in the queue blooms, their twigs are all the frost that there is. The advice
