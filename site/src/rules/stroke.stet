@@ -47,6 +47,12 @@ pub fn Stroke.is_out_of_hose(self) -> Bool { @steps.size == max_steps }
 
 // Walks toward a point in even strides, however many events the pointer sent on the way there.
 pub fn Stroke.move_to(edit self, x: F64, y: F64) {
+  // Moving on only adds dry steps, so it gives back no water and changes nobody's place.
+  claim @queue == old @queue and @spacing == old @spacing and @steps.size >= old @steps.size
+  claim every i, step in @steps {
+    if i < old @steps.size { step == (old @steps)[i] } else { step.water == 0 }
+  }
+
   target = step_near(x, y)
   while not @is_out_of_hose() {
     last = @last_step()
@@ -58,6 +64,11 @@ pub fn Stroke.move_to(edit self, x: F64, y: F64) {
 }
 
 pub fn Stroke.run_water(edit self, pints: Size) {
+  // The water falls on the last step, and nowhere else.
+  claim @queue == old @queue and @spacing == old @spacing and @steps.size == old @steps.size
+  claim every i in 0..@steps.size - 1 { @steps[i] == (old @steps)[i] }
+  claim @last_step().water == min(old @last_step().water + pints, full_tank)
+
   last = @steps.size - 1
   @steps[last].water = min(@steps[last].water + pints, full_tank)
 }
