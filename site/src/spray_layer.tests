@@ -1,0 +1,35 @@
+import test_tabs { BrowserTab, wait }
+import ./bitmap { Bitmap, pixels_differing }
+import ./hands { face_x, move_to, open_packet, press_at }
+import ./screen { Screenshots, packet_shown }
+
+with test_tabs
+with Screenshots = process("screenshots.py")
+
+// The left half of the bed, which the shower and its queue have gone from.
+fn behind_the_shower(tab: BrowserTab) -> Bitmap {
+  picture = packet_shown(tab)
+  picture.crop(0, picture.rows.size / 5, picture.width / 2, picture.rows.size * 11 / 20)
+}
+
+// The second and third strokes would show any plant that was kept too long from the one before.
+test "plants look the same while their stroke is under way as once it's sown" {
+  set_time_limit(2m)
+  tab = open_packet()
+  for (pause, pixel_ratio) in [(0s, 1.0), (5s, 1.0), (5s, 2.0)] {
+    // At this size the bed's edge falls between pixels. One that it cut would be faded twice.
+    tab.resize(1600, 1074, pixel_ratio: pixel_ratio)
+    press_at(tab, 30.0, 300.0)
+    move_to(tab, face_x(1), 300.0)
+    wait(pause)
+    move_to(tab, 782.0, 300.0)
+    wait(1s)
+    under_way = behind_the_shower(tab)
+    tab.pointer_up()
+
+    // Until then each plant has a canvas of its own, so their soft edges round differently.
+    sown = behind_the_shower(tab)
+    expect pixels_differing(under_way, sown, leeway: 4) == 0
+    tab.click("Undo")
+  }
+}
