@@ -24,6 +24,8 @@ pub fn undo() { change(it => it.undo()) }
 pub fn redo() { change(it => it.redo()) }
 
 fn change(make_change: fn(edit Draft)) {
+  // Another tab may have saved strokes that this one hasn't heard of, and `set` would erase them.
+  @saved.read_again()
   make_change(edit @draft)
   @saved.set(@packet)
 }

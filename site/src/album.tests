@@ -1,7 +1,9 @@
+import json
 import test_tabs
 import ./hands {
   advice_shown, is_painted, move_to, open_packet, picture_shown, press_at, sow_border, tally_shown,
 }
+import ./rules/samples { border_with_pauses, packet_of }
 
 with test_tabs
 
@@ -46,4 +48,40 @@ test "drawing goes on when the browser can't keep any more" {
   sow_border(tab, 100.0)
   sow_border(tab, 200.0)
   expect tally_shown(tab) == "2 sowings · 48 pints of hot water · 0 cases of frost"
+}
+
+test "a reload keeps what each command left" {
+  tab = open_packet()
+  sow_border(tab, 100.0)
+  sow_border(tab, 300.0)
+  tab.click("Undo")
+  tab.click("Redo")
+  tab.reload()
+  expect tally_shown(tab) == "2 sowings · 48 pints of hot water · 0 cases of frost"
+  tab.click("Dig it all up")
+  tab.reload()
+  expect tally_shown(tab) == "Contents: six relatives. Towels included."
+}
+
+test "a tab that hasn't heard of another's stroke doesn't erase it" {
+  tab = open_packet()
+  tab.hide()
+  tab.store(:local, "packet", json.encode(packet_of([border_with_pauses([0])])), is_heard: false)
+  tab.show()
+  sow_border(tab, 100.0)
+  tab.reload()
+  expect tally_shown(tab) == "2 sowings · 48 pints of hot water · 0 cases of frost"
+}
+
+test "strokes that couldn't be kept can be undone, and are kept once there's room again" {
+  tab = open_packet()
+  sow_border(tab, 100.0)
+  tab.set_storage_full(true)
+  for y in [200.0, 300.0, 400.0] { sow_border(tab, y) }
+  tab.click("Undo")
+  expect tally_shown(tab) == "3 sowings · 72 pints of hot water · 0 cases of frost"
+  tab.set_storage_full(false)
+  tab.click("Redo")
+  tab.reload()
+  expect tally_shown(tab) == "4 sowings · 96 pints of hot water · 0 cases of frost"
 }
