@@ -12,6 +12,8 @@ import ./turns {
 // Half the distance that's kept between two faces, at a scale of 1.
 const face_room = 25.0
 
+claim face_room > 20.0  // That's the radius of a head.
+
 // Warmth that falls on one step also feeds the stem for this many steps each way.
 const soak_distance = 8
 
