@@ -12,17 +12,20 @@ fn behind_the_shower(tab: BrowserTab) -> Bitmap {
   picture.crop(0, picture.rows.size / 5, picture.width / 2, picture.rows.size * 11 / 20)
 }
 
-// The second and third strokes would show any plant that was kept too long from the one before.
+// The second stroke would show a plant that was kept from the first, and the third one that was
+// kept from before a zoom.
 test "plants look the same while their stroke is under way as once it's sown" {
   set_time_limit(2m)
   tab = open_packet()
+
+  // At this size the bed's edge falls between pixels. One that it cut would be faded twice.
+  tab.resize(1600, 1074)
   for (pause, pixel_ratio) in [(0s, 1.0), (5s, 1.0), (5s, 2.0)] {
-    // At this size the bed's edge falls between pixels. One that it cut would be faded twice.
-    tab.resize(1600, 1074, pixel_ratio: pixel_ratio)
     press_at(tab, 30.0, 300.0)
     move_to(tab, face_x(1), 300.0)
     wait(pause)
     move_to(tab, 782.0, 300.0)
+    tab.resize(1600, 1074, pixel_ratio: pixel_ratio)
     wait(1s)
     under_way = behind_the_shower(tab)
     tab.pointer_up()
