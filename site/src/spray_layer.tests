@@ -1,4 +1,4 @@
-import test_tabs { BrowserTab, wait }
+import test_tabs { BrowserTab, css, wait }
 import ./bitmap { Bitmap, pixels_differing }
 import ./hands { face_x, move_to, open_packet, press_at }
 import ./screen { Screenshots, packet_shown }
@@ -19,14 +19,15 @@ test "plants look the same while their stroke is under way as once it's sown" {
   tab = open_packet()
 
   // At this size the bed's edge falls between pixels. One that it cut would be faded twice.
-  tab.resize(1600, 1074)
-  for (pause, pixel_ratio) in [(0s, 1.0), (5s, 1.0), (5s, 2.0)] {
+  tab.resize(3200, 1074)
+  for (pause, zoom) in [(0s, 1), (5s, 1), (5s, 2)] {
     press_at(tab, 30.0, 300.0)
     move_to(tab, face_x(1), 300.0)
     wait(pause)
     move_to(tab, 782.0, 300.0)
-    tab.resize(1600, 1074, pixel_ratio: pixel_ratio)
+    tab.resize(3200 / zoom, 1074, pixel_ratio: F64(zoom))
     wait(1s)
+    expect tab.attribute(css("#spray"), "width") == "{900 * zoom}"
     under_way = behind_the_shower(tab)
     tab.pointer_up()
 
