@@ -1,0 +1,97 @@
+# Opens the built site in a real Chromium, for mishaps that a page test can't cause.
+import http.server
+import json
+import os
+import shutil
+import signal
+import subprocess
+import threading
+import time
+
+
+class Site(http.server.SimpleHTTPRequestHandler):
+    def __init__(self, *args):
+        super().__init__(*args, directory=os.environ["SITE"])
+
+    def log_message(self, *_):
+        pass
+
+
+def serve_site():
+    server = http.server.ThreadingHTTPServer(("127.0.0.1", 0), Site)
+    threading.Thread(target=server.serve_forever, daemon=True).start()
+    return f"http://127.0.0.1:{server.server_port}/"
+
+
+def expect_soon(what, read, expected):
+    deadline = time.monotonic() + 30
+    while (found := read()) != expected:
+        if time.monotonic() > deadline:
+            raise SystemExit(f"{what}: expected {expected}, and found {found}")
+        time.sleep(0.1)
+
+
+class Browser:
+    """Has one tab, and is killed without warning when its `with` ends."""
+
+    def __init__(self, profile):
+        program = os.getenv("CHROME") or os.getenv("CHROME_PATH") or shutil.which("chromium")
+        if not program:
+            raise SystemExit("Put chromium on the PATH, or set CHROME_PATH.")
+
+        # Chromium takes DevTools commands on descriptor 3, and answers on 4.
+        self.process = subprocess.Popen(
+            ["sh", "-c", 'exec "$0" "$@" 3<&0 4>&1 >/dev/null 2>&1', program, "--headless",
+             "--no-sandbox", "--disable-background-networking", "--remote-debugging-pipe",
+             "--force-prefers-reduced-motion", "--window-size=1280,900",
+             f"--user-data-dir={profile}"],
+            stdin=subprocess.PIPE, stdout=subprocess.PIPE, start_new_session=True)
+        self.session = {}
+
+    def __enter__(self):
+        return self
+
+    def __exit__(self, *_):
+        os.killpg(self.process.pid, signal.SIGKILL)
+        self.process.wait()
+
+    def call(self, method, **params):
+        command = {"id": 1, "method": method, "params": params, **self.session}
+        self.process.stdin.write(json.dumps(command).encode() + b"\0")
+        self.process.stdin.flush()
+        while "id" not in (message := self.next_message()):
+            pass
+        if "error" in message or "exceptionDetails" in message["result"]:
+            raise SystemExit(f"{method} failed: {message}")
+        return message["result"]
+
+    def next_message(self):
+        message = bytearray()
+        while (byte := self.process.stdout.read(1)) != b"\0":
+            if not byte:
+                raise SystemExit("Chromium has gone.")
+            message += byte
+        return json.loads(message)
+
+    def run(self, script):
+        answer = self.call("Runtime.evaluate", expression=script, returnByValue=True)
+        return answer["result"].get("value")
+
+    def visit(self, address):
+        target = self.call("Target.createTarget", url="about:blank")
+        self.session = self.call("Target.attachToTarget", flatten=True, **target)
+        self.call("Page.navigate", url=address)
+        expect_soon("The page opened", lambda: self.run("!!document.querySelector('#paper')"), True)
+
+    def text(self, selector):
+        return self.run(f"document.querySelector('{selector}').textContent")
+
+    def tally(self):
+        return self.text(".directions .hint")
+
+    def sow_border(self, y):
+        bed = self.run("document.querySelector('#bed').getBoundingClientRect().toJSON()")
+        zoom = bed["width"] / 820
+        for kind, x in [("mousePressed", 30), ("mouseMoved", 782), ("mouseReleased", 782)]:
+            self.call("Input.dispatchMouseEvent", type=kind, button="left", clickCount=1,
+                      x=bed["x"] + x * zoom, y=bed["y"] + y * zoom)
