@@ -5,8 +5,13 @@ import ./rules/draft { Draft }
 import ./rules/packet { Packet }
 import ./rules/stroke { Stroke }
 
-// When another tab changes the packet, this one's history is out of date too.
-live saved = storage.slot("packet", Packet {}, on.outside_change: take_up_saved())
+// Earlier versions of the page kept the packet here. It stands in until the first change.
+live kept_earlier = storage.slot("packet", Packet {})
+
+// Only this area outlasts a browser that's killed. When another tab changes the packet, this one's
+// history is out of date too.
+live saved =
+  storage.slot("packet", @kept_earlier.value, area: :unsent, on.outside_change: take_up_saved())
 
 var draft = Draft.resume(@saved.value)
 

@@ -36,8 +36,8 @@ test "two tabs that draw at once both keep their strokes" {
 test "a saved stroke in which someone skips their turn isn't believed" {
   tab = open_packet()
   sow_border(tab, 100.0)
-  text = tab.stored(:local, "packet") else panic("it was saved")
-  tab.store(:local, "packet", text.replace("uncle", "teenager"))
+  text = tab.stored(:unsent, "packet") else panic("it was saved")
+  tab.store(:unsent, "packet", text.replace("uncle", "teenager"))
   tab.reload()
   expect tally_shown(tab) == "Contents: six relatives. Towels included."
 }
@@ -66,7 +66,7 @@ test "a reload keeps what each command left" {
 test "a tab that hasn't heard of another's stroke doesn't erase it" {
   tab = open_packet()
   tab.hide()
-  tab.store(:local, "packet", json.encode(packet_of([border_with_pauses([0])])), is_heard: false)
+  tab.store(:unsent, "packet", json.encode(packet_of([border_with_pauses([0])])), is_heard: false)
   tab.show()
   sow_border(tab, 100.0)
   tab.reload()
@@ -84,4 +84,17 @@ test "strokes that couldn't be kept can be undone, and are kept once there's roo
   tab.click("Redo")
   tab.reload()
   expect tally_shown(tab) == "4 sowings · 96 pints of hot water · 0 cases of frost"
+}
+
+test "a packet that an earlier version kept is taken up, and stays dug up" {
+  tab = open_packet()
+  tab.store(:local, "packet", json.encode(packet_of([border_with_pauses([0])])), is_heard: false)
+  tab.reload()
+  expect tally_shown(tab) == "1 sowing · 24 pints of hot water · 0 cases of frost"
+  sow_border(tab, 100.0)
+  tab.reload()
+  expect tally_shown(tab) == "2 sowings · 48 pints of hot water · 0 cases of frost"
+  tab.click("Dig it all up")
+  tab.reload()
+  expect tally_shown(tab) == "Contents: six relatives. Towels included."
 }

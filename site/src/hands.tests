@@ -39,7 +39,7 @@ pub fn sow_border(tab: BrowserTab, y: F64, pause: Duration = 0s, place: Int = 0)
 
 // The page takes up these strokes as if another tab had drawn them.
 pub fn put_in_packet(tab: BrowserTab, strokes: [Stroke]) {
-  tab.store(:local, "packet", json.encode(packet_of(strokes)))
+  tab.store(:unsent, "packet", json.encode(packet_of(strokes)))
 }
 
 // Takes the shower out of the picture.

@@ -80,7 +80,7 @@ test "a kept packet reports frost exactly when there's ice to see, whatever bloo
         (x, 300.0, 240),
         (tip.x, tip.y, 0),
       ]
-      tab.store(:local, "packet", json.encode(packet_of([line_through(stops, spacing: spacing)])))
+      tab.store(:unsent, "packet", json.encode(packet_of([line_through(stops, spacing: spacing)])))
       round_tip =
         List.filled_by(72, i => tip + Point.polar(tau * F64(i) / 72.0, 21.0 * spacing.plant_scale))
       shows_ice = round_tip.any(at => is_blue(color_in_bed(tab, at.x, at.y)))

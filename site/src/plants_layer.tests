@@ -21,10 +21,10 @@ fn once_painted(tab: BrowserTab) -> Bitmap {
 fn painted_afresh(tab: BrowserTab, height: Int = 800) -> Bitmap {
   fresh = open_packet(browser: "fresh")
   fresh.resize(1280, height)
-  fresh.store(:local, "packet", tab.stored(:local, "packet"), is_heard: false)
+  fresh.store(:unsent, "packet", tab.stored(:unsent, "packet"), is_heard: false)
   fresh.reload()
   picture = once_painted(fresh)
-  fresh.store(:local, "packet", none, is_heard: false)
+  fresh.store(:unsent, "packet", none, is_heard: false)
   fresh.close()
   picture
 }
