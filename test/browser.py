@@ -77,9 +77,11 @@ class Browser:
         answer = self.call("Runtime.evaluate", expression=script, returnByValue=True)
         return answer["result"].get("value")
 
-    def visit(self, address):
+    def visit(self, address, first_script=""):
         target = self.call("Target.createTarget", url="about:blank")
         self.session = self.call("Target.attachToTarget", flatten=True, **target)
+        self.call("Page.enable")
+        self.call("Page.addScriptToEvaluateOnNewDocument", source=first_script)
         self.call("Page.navigate", url=address)
         expect_soon("The page opened", lambda: self.run("!!document.querySelector('#paper')"), True)
 
