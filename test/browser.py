@@ -91,9 +91,17 @@ class Browser:
     def tally(self):
         return self.text(".directions .hint")
 
-    def sow_border(self, y):
+    def click(self, label):
+        buttons = "[...document.querySelectorAll('button')]"
+        self.run(f"{buttons}.find(it => it.textContent.trim() == '{label}').click()")
+
+    def mouse(self, kind, x, y):
         bed = self.run("document.querySelector('#bed').getBoundingClientRect().toJSON()")
         zoom = bed["width"] / 820
-        for kind, x in [("mousePressed", 30), ("mouseMoved", 782), ("mouseReleased", 782)]:
-            self.call("Input.dispatchMouseEvent", type=kind, button="left", clickCount=1,
-                      x=bed["x"] + x * zoom, y=bed["y"] + y * zoom)
+        self.call("Input.dispatchMouseEvent", type=kind, button="left", clickCount=1,
+                  x=bed["x"] + x * zoom, y=bed["y"] + y * zoom)
+
+    def sow_border(self, y):
+        self.mouse("mousePressed", 30, y)
+        self.mouse("mouseMoved", 782, y)
+        self.mouse("mouseReleased", 782, y)

@@ -25,10 +25,17 @@ graphics = """
 """
 
 
-def checksums(browser, selector):
-    pictures = browser.run(f"[...document.querySelectorAll('{selector}')].map(it => it.toDataURL())")
-    assert pictures
+def every_canvas():
+    pictures = browser.run("[...document.querySelectorAll('canvas')].map(it => it.toDataURL())")
     return [zlib.crc32(picture.encode()) for picture in pictures]
+
+
+# The water is never still, so this keeps to the left of the packet.
+def behind_the_shower():
+    pixels = browser.run("""
+      document.querySelector('#spray').getContext('2d').getImageData(0, 0, 250, 800).data.join()
+    """)
+    return zlib.crc32(pixels.encode())
 
 
 def once_settled(read):
@@ -40,9 +47,24 @@ def once_settled(read):
     raise SystemExit("The picture keeps changing.")
 
 
+def expect_to_outlast_reset(what, read):
+    before = once_settled(read)
+    browser.run("resetGraphics()")
+    expect_soon(what, read, before)
+
+
 with TemporaryDirectory(ignore_cleanup_errors=True) as profile, Browser(profile) as browser:
     browser.visit(serve_site(), first_script=graphics)
-    browser.sow_border(300)
-    before = once_settled(lambda: checksums(browser, "#plants"))
-    browser.run("resetGraphics()")
-    expect_soon("The plants", lambda: checksums(browser, "#plants"), before)
+    expect_to_outlast_reset("An empty packet", every_canvas)
+
+    for y in range(100, 600, 100):
+        browser.sow_border(y)
+    at_snapshot = once_settled(every_canvas)
+    browser.sow_border(500)
+    expect_to_outlast_reset("A sown packet", every_canvas)
+    browser.click("Undo")
+    expect_soon("An Undo after a reset", every_canvas, at_snapshot)
+
+    browser.mouse("mousePressed", 30, 250)
+    browser.mouse("mouseMoved", 782, 250)
+    expect_to_outlast_reset("A stroke under way", behind_the_shower)
