@@ -1,6 +1,7 @@
 // The packet on the screen, and the bed in it that takes the pointer.
 import ./album
 import ./art/paper { bed_corner, bed_size, packet_size }
+import ./graphics
 import ./layers { Layers }
 import ./rules/point { Point }
 import ./shower
@@ -8,7 +9,7 @@ import ./steering
 
 pub view PacketView() {
   <div class="packet">
-    <Layers/>
+    <Layers key={graphics.resets}/>
     <Bed/>
   </div>
   <Directions/>

@@ -12,12 +12,12 @@ const max_snapshots = 4
 
 data Snapshot { canvas: HTMLCanvasElement, strokes: List<Frozen<Stroke>> }
 
-var snapshots = List<Snapshot>()
-
-// The strokes that are on the canvas now.
-var painted = List<Frozen<Stroke>>()
-
 pub view PlantsLayer(width: Int) {
+  var snapshots = List<Snapshot>()
+
+  // The strokes that are on the canvas now.
+  var painted = List<Frozen<Stroke>>()
+
   task paint {
     restart on width, shower.settled
 
@@ -33,32 +33,32 @@ pub view PlantsLayer(width: Int) {
     }
   }
 
-  <canvas id="plants" aria-hidden="true"></canvas>
-}
-
-// Goes back to the latest snapshot that these strokes can be painted from, or else to a bare bed.
-fn rewind(canvas: HTMLCanvasElement, width: Int, strokes: [Frozen<Stroke>]) {
-  pen = wiped(canvas, width)
-  @painted = []
-  @snapshots.retain(it => it.canvas.width == width and begins_with(strokes, it.strokes))
-  latest = @snapshots.last() else return
-  overlay(pen, latest.canvas)
-  @painted = latest.strokes
-}
-
-fn add_stroke(canvas: HTMLCanvasElement, stroke: Frozen<Stroke>) {
-  draw_stroke(pen_of(canvas), stroke.value)
-  @painted.push(stroke)
-  if @painted.size % strokes_per_snapshot != 0 { return }
-
-  spare = if @snapshots.size == max_snapshots {
-    @snapshots.remove(0).canvas
-  } else {
-    document.create_element("canvas")
+  // Goes back to the latest snapshot that these strokes can be painted from, or else to a bare bed.
+  fn rewind(canvas: HTMLCanvasElement, width: Int, strokes: [Frozen<Stroke>]) {
+    pen = wiped(canvas, width)
+    @painted = []
+    @snapshots.retain(it => it.canvas.width == width and begins_with(strokes, it.strokes))
+    latest = @snapshots.last() else return
+    overlay(pen, latest.canvas)
+    @painted = latest.strokes
   }
 
-  overlay(wiped(spare, canvas.width), canvas)
-  @snapshots.push(Snapshot { canvas: spare, strokes: @painted })
+  fn add_stroke(canvas: HTMLCanvasElement, stroke: Frozen<Stroke>) {
+    draw_stroke(pen_of(canvas), stroke.value)
+    @painted.push(stroke)
+    if @painted.size % strokes_per_snapshot != 0 { return }
+
+    spare = if @snapshots.size == max_snapshots {
+      @snapshots.remove(0).canvas
+    } else {
+      document.create_element("canvas")
+    }
+
+    overlay(wiped(spare, canvas.width), canvas)
+    @snapshots.push(Snapshot { canvas: spare, strokes: @painted })
+  }
+
+  <canvas id="plants" aria-hidden="true"></canvas>
 }
 
 fn begins_with(strokes: [Frozen<Stroke>], start: [Frozen<Stroke>]) -> Bool {

@@ -4,6 +4,7 @@ import icons { Icon }
 import extra/sortable { Sortable }
 import ./album
 import ./art/faces { draw_standing }
+import ./graphics
 import ./rules/family { Relative }
 import ./rules/point { Point }
 import ./rules/turns { Turn, turns_of }
@@ -36,6 +37,7 @@ pub view QueueView() {
 view Bather(relative: Relative) {
   <div class="bather" class.bathing={shower.scene?.bather().relative == relative}>
     <canvas
+      key={graphics.resets}
       width="120"
       height="204"
       aria-hidden="true"

@@ -13,7 +13,13 @@ import ./rules/tank { full_tank }
 import ./settings
 import ./shower
 
+// Only the plant that's under the water changes from frame to frame. So each is kept on a canvas of
+// its own, since drawing all six would take too long.
+data Cel { canvas: HTMLCanvasElement, plant: Plant }
+
 pub view SprayLayer(width: Int) {
+  var cels = Map<Relative, Cel>()
+
   task paint_running {
     run while shower.scene is not none
 
@@ -39,6 +45,30 @@ pub view SprayLayer(width: Int) {
       draw_aim(pen, target)
       draw_fixture(pen, fixture)
     })
+  }
+
+  fn draw_scene(pen: Pen, scene: Scene, fixture: Fixture) {
+    in_bed(pen, () => {
+      stack_plants(pen, scene.plants, plant => draw_from_cel(pen, plant))
+      draw_bather(pen, scene.bather())
+    })
+
+    ink.placed(pen, at: bed_corner, () => {
+      draw_water(pen, fixture)
+      draw_fixture(pen, fixture)
+    })
+  }
+
+  fn draw_from_cel(pen: Pen, plant: Plant) {
+    canvas = @cels.get(plant.relative)?.canvas else document.create_element("canvas")
+    is_drawn = @cels.get(plant.relative) is some(cel) and cel.plant == plant
+    if not is_drawn or canvas.width != pen.canvas.width {
+      cel_pen = wiped(canvas, pen.canvas.width)
+      in_bed(cel_pen, () => draw_plant(cel_pen, plant))
+      @cels[plant.relative] = Cel { canvas, plant }
+    }
+
+    overlay(pen, canvas)
   }
 
   <canvas id="spray" aria-hidden="true"></canvas>
@@ -67,34 +97,4 @@ fn follow(previous: Fixture?, scene: Scene, seconds: F64) -> Fixture {
     swing: goal.swing + (last.swing - goal.swing) * lag,
     shuffle: (last.shuffle + F64(called)) * lag,
   }
-}
-
-fn draw_scene(pen: Pen, scene: Scene, fixture: Fixture) {
-  in_bed(pen, () => {
-    stack_plants(pen, scene.plants, plant => draw_from_cel(pen, plant))
-    draw_bather(pen, scene.bather())
-  })
-
-  ink.placed(pen, at: bed_corner, () => {
-    draw_water(pen, fixture)
-    draw_fixture(pen, fixture)
-  })
-}
-
-// Only the plant that's under the water changes from frame to frame. So each is kept on a canvas of
-// its own, since drawing all six would take too long.
-data Cel { canvas: HTMLCanvasElement, plant: Plant }
-
-var cels = Map<Relative, Cel>()
-
-fn draw_from_cel(pen: Pen, plant: Plant) {
-  canvas = @cels.get(plant.relative)?.canvas else document.create_element("canvas")
-  is_drawn = @cels.get(plant.relative) is some(cel) and cel.plant == plant
-  if not is_drawn or canvas.width != pen.canvas.width {
-    cel_pen = wiped(canvas, pen.canvas.width)
-    in_bed(cel_pen, () => draw_plant(cel_pen, plant))
-    @cels[plant.relative] = Cel { canvas, plant }
-  }
-
-  overlay(pen, canvas)
 }
