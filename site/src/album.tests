@@ -98,3 +98,32 @@ test "a packet that an earlier version kept is taken up, and stays dug up" {
   tab.reload()
   expect tally_shown(tab) == "Contents: six relatives. Towels included."
 }
+
+test "digging up can still be undone after another tab has drawn" {
+  (first, second) = (open_packet(), open_packet())
+  sow_border(first, 300.0, pause: 2s)
+  before = (picture_shown(first), advice_shown(first))
+  first.click("Dig it all up")
+  sow_border(second, 100.0)
+  for _ in 0..2 { first.press("ctrl+z") }
+  expect advice_shown(first) == before.1 and picture_shown(first) == before.0
+}
+
+test "a packet that another tab has dug up can be brought back" {
+  (first, second) = (open_packet(), open_packet())
+  sow_border(first, 300.0)
+  second.click("Dig it all up")
+  second.close()
+  first.press("ctrl+z")
+  expect tally_shown(first) == "1 sowing · 24 pints of hot water · 0 cases of frost"
+}
+
+test "strokes that couldn't be kept can be brought back after another tab has saved" {
+  tab = open_packet()
+  tab.set_storage_full(true)
+  for y in [200.0, 300.0] { sow_border(tab, y) }
+  tab.set_storage_full(false)
+  sow_border(open_packet(), 500.0)
+  for _ in 0..2 { tab.press("ctrl+z") }
+  expect tally_shown(tab) == "2 sowings · 48 pints of hot water · 0 cases of frost"
+}
