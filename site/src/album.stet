@@ -35,4 +35,4 @@ fn change(make_change: fn(edit Draft)) {
   @saved.set(@packet)
 }
 
-fn take_up_saved() { @draft = Draft.resume(@saved.value) }
+fn take_up_saved() { @draft.take_up(@saved.value) }

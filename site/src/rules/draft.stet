@@ -51,6 +51,14 @@ pub fn Draft.clear(edit self) {
   proof keeps_the_past(self, old self)
 }
 
+// Follows a change that was made elsewhere, such as in another tab.
+pub fn Draft.take_up(edit self, packet: Packet) {
+  claim @packet == packet
+  claim if packet == old @packet { identical(self, old self) } else { @can_undo() }
+
+  self = Draft.resume(packet)
+}
+
 pub fn Draft.undo(edit self) {
   // What it brings back is claimed by `sow`, `clear` and `redo`.
   claim if old @can_undo() { @can_redo() } else { identical(self, old self) }

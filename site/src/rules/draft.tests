@@ -37,6 +37,38 @@ fn taps(count: Size) -> Packet {
   packet_of(List.filled_by(count, i => line_through([(F64(i % 800), F64(i / 800), 0)])))
 }
 
+// The packet, and then each one that Undo brings back.
+fn versions_of(take draft: Draft) -> List<Packet> {
+  var versions: List<Packet> = [draft.packet]
+  while draft.can_undo() {
+    draft.undo()
+    versions.push(draft.packet)
+  }
+
+  versions
+}
+
+// With only two strokes to choose from, the packets often begin alike.
+test "Undo takes back another tab's strokes one by one, and then brings back all that it could before" (
+  changes: List<List<Bool>>,
+) {
+  choices = taps(2).strokes
+  var draft = Draft()
+  for picks in changes {
+    packet = Packet { strokes: picks.map(is_first => choices[if is_first { 0 } else { 1 }]) }
+    before = versions_of(draft)
+    var expected: List<Packet> = [packet], strokes = copy packet.strokes
+    while strokes.size > before[0].strokes.size or strokes != before[0].strokes[..strokes.size] {
+      _ = strokes.pop()
+      expected.push(Packet { strokes })
+    }
+
+    expected += if strokes == before[0].strokes { before[1..] } else { before }
+    draft.take_up(packet)
+    expect versions_of(draft) == expected[..min(expected.size, 1001)]
+  }
+}
+
 // The claims about long runs leave out a full history, so they rest on this.
 test "the history isn't full until it has 1,000 steps" {
   var draft = Draft()
