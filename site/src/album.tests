@@ -118,12 +118,15 @@ test "a packet that another tab has dug up can be brought back" {
   expect tally_shown(first) == "1 sowing · 24 pints of hot water · 0 cases of frost"
 }
 
-test "strokes that couldn't be kept can be brought back after another tab has saved" {
-  tab = open_packet()
-  tab.set_storage_full(true)
-  for y in [200.0, 300.0] { sow_border(tab, y) }
-  tab.set_storage_full(false)
-  sow_border(open_packet(), 500.0)
-  for _ in 0..2 { tab.press("ctrl+z") }
-  expect tally_shown(tab) == "2 sowings · 48 pints of hot water · 0 cases of frost"
+// A tab whose save has failed holds on to its own packet, and doesn't follow the other's.
+test "a stroke can be brought back after a tab that had run out of room has saved over it" {
+  (first, second) = (open_packet(), open_packet())
+  first.set_storage_full(true)
+  sow_border(first, 100.0)
+  first.set_storage_full(false)
+  sow_border(second, 500.0)
+  sow_border(first, 300.0)
+  expect is_painted(second, 400.0, 100.0) and is_painted(second, 400.0, 300.0)
+  for _ in 0..3 { second.press("ctrl+z") }
+  expect is_painted(second, 400.0, 500.0)
 }
