@@ -8,8 +8,7 @@ import ./rules/stroke { Stroke }
 // Earlier versions of the page kept the packet here. It stands in until the first change.
 live kept_earlier = storage.slot("packet", Packet {})
 
-// Only this area outlasts a browser that's killed. When another tab changes the packet, this one's
-// history is out of date too.
+// Only this area outlasts a browser that's killed.
 live saved =
   storage.slot("packet", @kept_earlier.value, area: :unsent, on.outside_change: take_up_saved())
 

@@ -45,18 +45,45 @@ pub fn Draft.clear(edit self) {
     is_one_step_after(self, old self) and not @can_redo()
   }
 
-  if @packet.strokes.is_empty() { return }
+  @keep_first(0)
+}
+
+fn Draft.keep_first(edit self, count: Size) {
+  proved require count <= @packet.strokes.size
+  claim @packet.strokes == (old @packet.strokes)[..count]
+  claim if count == old @packet.strokes.size {
+    identical(self, old self)
+  } else {
+    is_one_step_after(self, old self) and not @can_redo()
+  }
+
+  if count == @packet.strokes.size { return }
   @history.record(@packet)
-  @packet = Packet {}
+  @packet.strokes.truncate(count)
   proof keeps_the_past(self, old self)
 }
 
-// Follows a change that was made elsewhere, such as in another tab.
+// Follows a change that was made elsewhere, such as in another tab, by steps that can be undone.
 pub fn Draft.take_up(edit self, packet: Packet) {
   claim @packet == packet
   claim if packet == old @packet { identical(self, old self) } else { @can_undo() }
 
-  self = Draft.resume(packet)
+  shared = count_shared(@packet, packet)
+  @keep_first(shared)
+  for stroke in packet.strokes[shared..] { @sow(stroke) }
+}
+
+// How many strokes two packets have in common before they first differ.
+fn count_shared(a: Packet, b: Packet) -> Size {
+  claim result <= min(a.strokes.size, b.strokes.size) and a.strokes[..result] == b.strokes[..result]
+  claim result == min(a.strokes.size, b.strokes.size) or a.strokes[result] != b.strokes[result]
+
+  most = min(a.strokes.size, b.strokes.size)
+  for i in 0..most {
+    if a.strokes[i] != b.strokes[i] { return i }
+  }
+
+  most
 }
 
 pub fn Draft.undo(edit self) {
