@@ -1,5 +1,5 @@
 import test_tabs { css, wait }
-import ./hands { color_in_bed, is_green, open_packet, tally_shown }
+import ./hands { advice_shown, color_in_bed, is_green, open_packet, tally_shown }
 
 with test_tabs
 
@@ -23,4 +23,21 @@ test "moving the focus away turns the shower off" {
   tab.press("tab")
   wait(6s)
   expect tally_shown(tab) == "1 sowing · 24 pints of hot water · 0 cases of frost"
+}
+
+test "a wreath can be hurried with the keyboard, and all six get a modest sprig" {
+  tab = open_packet()
+  tab.set_frame_rate(20)
+  tab.click("Wreath")
+  tab.press_in(css("#bed"), "space")
+  tab.key_down("shift")
+  for arrow in ["right", "down", "left", "up"] {
+    tab.key_down(arrow)
+    wait(400ms)
+    tab.key_up(arrow)
+  }
+
+  expect tab.texts(css(".bathing strong")) == ["Uncle"]
+  tab.press("space")
+  expect advice_shown(tab)[0] == "A fair crop. Nobody is satisfied."
 }
