@@ -1,5 +1,6 @@
-import test_tabs { css, wait }
+import test_tabs { BrowserTab, becomes_true, css, wait }
 import ./hands { advice_shown, color_in_bed, is_green, open_packet, tally_shown }
+import ./rules/stroke { Spacing }
 
 with test_tabs
 
@@ -40,4 +41,36 @@ test "a wreath can be hurried with the keyboard, and all six get a modest sprig"
   expect tab.texts(css(".bathing strong")) == ["Uncle"]
   tab.press("space")
   expect advice_shown(tab)[0] == "A fair crop. Nobody is satisfied."
+}
+
+// Goes to and fro across the bed until all six have stepped in.
+fn hurry_through_queue(tab: BrowserTab) {
+  tab.key_down("shift")
+  for arrow in ["right", "left"] {
+    if tab.count(css(".share")) == 6 { break }
+    tab.key_down(arrow)
+    _ = becomes_true(700ms, () => tab.count(css(".share")) == 6)
+    tab.key_up(arrow)
+  }
+
+  tab.key_up("shift")
+  expect tab.count(css(".share")) == 6
+}
+
+test "at every spacing, the keyboard can hurry through all six turns, or linger and freeze the rest" {
+  set_time_limit(2m)
+  (spacing, lingers) = (each(Spacing.all), each(false, true))
+  tab = open_packet()
+  tab.click(spacing.label)
+  tab.press_in(css("#bed"), "space")
+  if lingers { wait(5s) }
+  tab.set_frame_rate(20)
+  hurry_through_queue(tab)
+  tab.press("space")
+  expect advice_shown(tab)[0]
+    == if lingers {
+      "For best results, grow Grandmother alone."
+    } else {
+      "A fair crop. Nobody is satisfied."
+    }
 }
