@@ -45,10 +45,10 @@ view Bed() {
     on.pointerleave={shower.hang_up()}
     on.contextmenu={event.prevent_default()}
     on.keydown={steering.press(event)}
-    on.keyup={steering.release(event.key)}
+    on.keyup={steering.release(event)}
     on.blur={steering.let_go()}
   >
-    <p id="keys">"Arrow keys move the shower. Space turns it on and off."</p>
+    <p id="keys">"Arrow keys move the shower, and Shift hurries. Space turns it on and off."</p>
   </div>
 }
 

@@ -1,4 +1,5 @@
-// Drawing by keyboard. The arrow keys carry the shower, and Space turns it on and off.
+// Drawing by keyboard. The arrow keys carry the shower, Shift hurries it, and Space turns it on and
+// off.
 import ./art/paper { bed_size }
 import ./rules/point { Point }
 import ./shower
@@ -6,7 +7,11 @@ import ./shower
 // Crossing the bed at this speed leaves a little hot water over.
 const distance_per_second = 280.0
 
+// With Shift held, even a wreath's long turns are modest.
+const hurried_distance_per_second = 840.0
+
 var held_arrows = Set<Text>()
+var is_hurrying = false
 var position = Point(60.0, bed_size.y / 2.0)
 
 table direction_of(key: Str) -> Point? {
@@ -18,6 +23,7 @@ table direction_of(key: Str) -> Point? {
 }
 
 pub fn press(event: KeyEvent) {
+  @is_hurrying = event.shift
   is_ours = event.key == " " or direction_of(event.key) is not none
   if not is_ours or event.alt or event.ctrl or event.meta { return }
   event.prevent_default()
@@ -33,7 +39,10 @@ pub fn press(event: KeyEvent) {
   }
 }
 
-pub fn release(key: Str) { @held_arrows.swap_remove(key) }
+pub fn release(event: KeyEvent) {
+  @is_hurrying = event.shift
+  @held_arrows.swap_remove(event.key)
+}
 
 // Once the bed has lost the focus, it won't hear of any more keys.
 pub fn let_go() {
@@ -48,7 +57,8 @@ task steer {
   var last_frame = await Window.next_frame()
   loop {
     now = await Window.next_frame()
-    distance = distance_per_second * (now - last_frame) / 1000.0
+    speed = if @is_hurrying { hurried_distance_per_second } else { distance_per_second }
+    distance = speed * (now - last_frame) / 1000.0
     last_frame = now
     for key in @held_arrows {
       if direction_of(key) is some(direction) { @position += direction * distance }
