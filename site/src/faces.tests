@@ -1,7 +1,7 @@
 // Each relative stays recognisable at any temperature. These compare every pixel of a face.
-import test_tabs { BrowserTab, TestColor }
+import test_tabs { BrowserTab, TestColor, wait }
 import ./bitmap { Bitmap }
-import ./hands { open_packet, put_in_packet }
+import ./hands { color_in_bed, move_to, open_packet, press_at, put_in_packet }
 import ./rules/family { Relative }
 import ./rules/growth { Plant, grow }
 import ./rules/point { Point }
@@ -124,4 +124,48 @@ test "no two have the same face, and all are unimpressed" {
     lid = pixels_in(picture, plant, level_eyelid)
     expect lid.size >= 3 and lid.all(color => color.r < 80)
   }
+}
+
+// Each turn stays on one spot, so that its face does too.
+fn faces_at(spots: [(Relative, Point)]) -> Stroke {
+  steps = spots.flat_map(((_, at)) => {
+    List.filled(Spacing.wreath.steps_per_turn, line_through([(at.x, at.y, 0)]).last_step())
+  })
+
+  stroke = Stroke { queue: spots.map(((relative, _)) => relative), spacing: :wreath, steps }
+  expect grow(stroke).map(plant => (plant.relative, plant.face)) == spots
+  stroke
+}
+
+// The middles of three heads, when each of the other three is this far from one of them.
+fn heads_with_neighbors(tab: BrowserTab, sent_to_back: Int, offset: Point) -> List<TestColor> {
+  queue = queue_from(sent_to_back)
+  spots = List.filled_by(
+    6,
+    i => (queue[i], Point(150.0 + 250.0 * F64(i % 3), 300.0) + offset * F64(i / 3)),
+  )
+  stroke = faces_at(spots)
+  put_in_packet(tab, [stroke])
+  picture = packet_shown(tab)
+  grow(stroke)[..3].flat_map(plant => pixels_in(picture, plant, [head]))
+}
+
+const far_off = Point(0.0, 250.0)
+
+test "Mother's turban doesn't hide the mouth of whoever is just above her" {
+  set_time_limit(2m)
+  tab = open_at_full_size()
+  alone = heads_with_neighbors(tab, 3, far_off)
+  expect count_unlike(heads_with_neighbors(tab, 3, Point(0.0, 56.0)), alone) == 0
+}
+
+test "a bather's towel doesn't hide the face of whoever went before" {
+  tab = open_at_full_size()
+  press_at(tab, 400.0, 500.0)
+  move_to(tab, 400.0, 380.0)
+  wait(5s)
+  move_to(tab, 400.0, 290.0)
+  wait(1s)
+  grandmothers_hair = TestColor { r: 0xec, g: 0xeb, b: 0xe6, a: 255 }
+  expect color_in_bed(tab, 392.0, 366.5, layer: "#spray") == grandmothers_hair
 }
