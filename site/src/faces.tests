@@ -1,4 +1,5 @@
 // Each relative stays recognisable at any temperature. These compare every pixel of a face.
+import math { tau }
 import test_tabs { BrowserTab, TestColor, wait }
 import ./bitmap { Bitmap }
 import ./hands { color_in_bed, move_to, open_packet, press_at, put_in_packet }
@@ -168,4 +169,16 @@ test "a bather's towel doesn't hide the face of whoever went before" {
   wait(1s)
   grandmothers_hair = TestColor { r: 0xec, g: 0xeb, b: 0xe6, a: 255 }
   expect color_in_bed(tab, 392.0, 366.5, layer: "#spray") == grandmothers_hair
+}
+
+test "nobody hides any of the middle of a neighbor's head, from any side" {
+  set_time_limit(3m)
+  sent_to_back = each(0, 3)
+  tab = open_at_full_size()
+  alone = heads_with_neighbors(tab, sent_to_back, far_off)
+  for direction in 0..16 {
+    nearest = Point.polar(tau * F64(direction) / 16.0, 56.0)
+    crowded = heads_with_neighbors(tab, sent_to_back, Point(nearest.x.round(), nearest.y.round()))
+    expect (direction, count_unlike(crowded, alone)) == (direction, 0)
+  }
 }

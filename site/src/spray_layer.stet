@@ -1,10 +1,10 @@
 // The top canvas, which has the shower and the stroke in progress.
 import browser
-import ./art/cel { overlay, wiped }
+import ./art/cel { wiped }
 import ./art/ink { Pen }
 import ./art/paper { bed_corner, bed_size, in_bed }
-import ./art/plants { draw_plant, stack_plants }
-import ./art/plumbing { Fixture, draw_aim, draw_bather, draw_fixture, draw_water }
+import ./art/plants { draw_plant, draw_under_way }
+import ./art/plumbing { Fixture, draw_aim, draw_fixture, draw_water }
 import ./rules/family { Relative }
 import ./rules/growth { Plant }
 import ./rules/point { Point }
@@ -48,27 +48,23 @@ pub view SprayLayer(width: Int) {
   }
 
   fn draw_scene(pen: Pen, scene: Scene, fixture: Fixture) {
-    in_bed(pen, () => {
-      stack_plants(pen, scene.plants, plant => draw_from_cel(pen, plant))
-      draw_bather(pen, scene.bather())
-    })
-
+    draw_under_way(pen, scene, Map.of(scene.plants, plant => (plant.relative, cel_of(plant))))
     ink.placed(pen, at: bed_corner, () => {
       draw_water(pen, fixture)
       draw_fixture(pen, fixture)
     })
   }
 
-  fn draw_from_cel(pen: Pen, plant: Plant) {
+  fn cel_of(plant: Plant) -> HTMLCanvasElement {
     canvas = @cels.get(plant.relative)?.canvas else document.create_element("canvas")
     is_drawn = @cels.get(plant.relative) is some(cel) and cel.plant == plant
-    if not is_drawn or canvas.width != pen.canvas.width {
-      cel_pen = wiped(canvas, pen.canvas.width)
+    if not is_drawn or canvas.width != width {
+      cel_pen = wiped(canvas, width)
       in_bed(cel_pen, () => draw_plant(cel_pen, plant))
       @cels[plant.relative] = Cel { canvas, plant }
     }
 
-    overlay(pen, canvas)
+    canvas
   }
 
   <canvas id="spray" aria-hidden="true"></canvas>

@@ -1,15 +1,19 @@
 // Puts the plants of one stroke together.
+import browser
 import math { pi }
 import ../rules/family { Relative, family_size }
 import ../rules/growth { Plant, grow }
+import ../rules/scene { Scene }
 import ../rules/stroke { Stroke }
 import ./blooms { draw_bloom }
 import ./brush { Brush }
-import ./faces { draw_face }
+import ./cel { overlay }
+import ./faces { draw_body, draw_face }
 import ./foliage { draw_stem }
 import ./frost { draw_frozen_bloom, draw_frozen_tip, draw_twigs }
 import ./ink { Pen }
 import ./paper { in_bed }
+import ./plumbing { draw_bather }
 import ./shoots { draw_shoots }
 import ./steam { draw_steam }
 
@@ -29,8 +33,22 @@ pub fn draw_stroke(pen: Pen, stroke: Stroke) {
   in_bed(pen, () => stack_plants(pen, grow(stroke), plant => draw_plant(pen, plant)))
 }
 
+// The plants of a stroke that's under way, each from its own canvas, and the bather among them.
+pub fn draw_under_way(pen: Pen, scene: Scene, cels: Map<Relative, HTMLCanvasElement>) {
+  // Everyone who has come up has their face drawn, and no plant or towel covers one.
+  claim every plant in scene.plants { draw_face(_, plant.relative, plant.face, plant.scale) called }
+  claim before overlay { draw_face never called }
+  claim before draw_frozen_tip { draw_face never called }
+  claim before draw_body { draw_face never called }
+
+  in_bed(pen, () => {
+    stack_plants(pen, scene.plants, plant => overlay(pen, cels[plant.relative]))
+    draw_bather(pen, scene.bather())
+  })
+}
+
 // The largest plants go at the back, and all the faces in front, so that nobody is smothered.
-pub fn stack_plants(pen: Pen, plants: [Plant], draw: fn(Plant)) {
+fn stack_plants(pen: Pen, plants: [Plant], draw: fn(Plant)) {
   // Each plant gets its own relative's face.
   claim every plant in plants { draw_face(_, plant.relative, plant.face, plant.scale) called }
 
