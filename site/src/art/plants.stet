@@ -30,7 +30,11 @@ pub fn draw_stroke(pen: Pen, stroke: Stroke) {
   claim before draw_plant { draw_face never called }
   claim before draw_frozen_tip { draw_face never called }
 
-  in_bed(pen, () => stack_plants(pen, grow(stroke), plant => draw_plant(pen, plant)))
+  plants = grow(stroke)
+  in_bed(pen, () => {
+    stack_plants(pen, plants, plant => draw_plant(pen, plant))
+    draw_faces(pen, plants)
+  })
 }
 
 // The plants of a stroke that's under way, each from its own canvas, and the bather among them.
@@ -44,14 +48,12 @@ pub fn draw_under_way(pen: Pen, scene: Scene, cels: Map<Relative, HTMLCanvasElem
   in_bed(pen, () => {
     stack_plants(pen, scene.plants, plant => overlay(pen, cels[plant.relative]))
     draw_bather(pen, scene.bather())
+    draw_faces(pen, scene.plants)
   })
 }
 
-// The largest plants go at the back, and all the faces in front, so that nobody is smothered.
+// The largest plants go at the back, so that nobody is smothered.
 fn stack_plants(pen: Pen, plants: [Plant], draw: fn(Plant)) {
-  // Each plant gets its own relative's face.
-  claim every plant in plants { draw_face(_, plant.relative, plant.face, plant.scale) called }
-
   for plant in plants.sorted_by(plant => -plant.vigor) { draw(plant) }
 
   // If even the last in the queue blooms, their twigs are all the frost that there is. The advice
@@ -59,8 +61,17 @@ fn stack_plants(pen: Pen, plants: [Plant], draw: fn(Plant)) {
   if plants.get(family_size - 1) is some(last) and last.condition != :frozen {
     draw_frozen_tip(pen, last)
   }
+}
 
-  for plant in plants { draw_face(pen, plant.relative, plant.face, plant.scale) }
+// The lowest goes first, since a turban reaches up to a neighbor's mouth, and a beard only down to
+// their hair.
+fn draw_faces(pen: Pen, plants: [Plant]) {
+  // Each plant gets its own relative's face.
+  claim every plant in plants { draw_face(_, plant.relative, plant.face, plant.scale) called }
+
+  for plant in plants.sorted_by(plant => -plant.face.y) {
+    draw_face(pen, plant.relative, plant.face, plant.scale)
+  }
 }
 
 // Draws all of a plant but its face.

@@ -6,7 +6,7 @@ import ../rules/growth { Plant }
 import ../rules/point { Point }
 import ../rules/tank { full_tank }
 import ./brush { scatter }
-import ./faces { draw_body, draw_face, draw_standing }
+import ./faces { draw_body, draw_standing }
 import ./ink { Pen }
 import ./steam { draw_wisp }
 
@@ -95,5 +95,4 @@ pub fn draw_bather(pen: Pen, plant: Plant) {
   pen.global_alpha = min(opacity, 1.0)
   draw_body(pen, plant.relative, plant.face, plant.scale)
   pen.global_alpha = 1
-  draw_face(pen, plant.relative, plant.face, plant.scale)
 }
