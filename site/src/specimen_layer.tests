@@ -1,5 +1,6 @@
 import test_tabs { css, open_tab, wait }
-import ./hands { color_in_bed, is_blue, is_painted, sow_border, tally_shown }
+import ./hands { color_in_bed, is_blue, is_painted, put_in_packet, sow_border, tally_shown }
+import ./rules/samples { tangle }
 
 with test_tabs
 
@@ -24,4 +25,16 @@ test "drawing cuts the demonstration short, and starts with a full tank" {
   expect not tab.is_visible("Press and draw") and not is_painted(tab, 205.0, 365.0, layer: "#spray")
   tab.click("Undo")
   expect tab.is_visible("Press and draw") and tab.count(css(".faint")) == 1
+}
+
+test "the demonstration gives way to strokes from elsewhere, and doesn't start again" {
+  tab = open_tab("/")
+  tab.set_frame_rate(2)
+  wait(1s)
+  expect is_painted(tab, 205.0, 365.0, layer: "#spray")
+  put_in_packet(tab, tangle(1))
+  expect not is_painted(tab, 205.0, 365.0, layer: "#spray")
+  tab.click("Undo")
+  wait(1s)
+  expect tab.texts(css(".reading p > *")) == ["240 pints", "Hot. The bathroom is free."]
 }
