@@ -22,6 +22,9 @@ pub live is_on = @holder is not none
 pub var has_been_used = not album.packet.strokes.is_empty()
 var demonstration: Stroke? = none
 
+// Nothing but someone's own stroke is ever shown over their picture.
+tested claim album.packet.strokes.is_empty() or @scene is none or @is_on or @rinsing is not none
+
 // Where the shower head is, if it's over the bed.
 pub var aim: Point? = none
 
