@@ -18,8 +18,9 @@ var running: Stroke? = none
 var holder: Hand? = none
 pub live is_on = @holder is not none
 
-// Until someone first takes the shower, it draws the specimen on an empty packet.
-pub var has_been_used = not album.packet.strokes.is_empty()
+// The shower draws the specimen until someone first takes it, or strokes come from anywhere else.
+var has_been_taken = false
+pub live has_been_used = @has_been_taken or album.can_undo or album.can_redo
 var demonstration: Stroke? = none
 
 // Nothing but someone's own stroke is ever shown over their picture.
@@ -53,7 +54,7 @@ fn without_rinsing(strokes: [Frozen<Stroke>]) -> List<Frozen<Stroke>> {
 pub fn turn_on(hand: Hand, at: Point) {
   if @is_on { return }
   stop_rinsing()
-  @has_been_used = true
+  @has_been_taken = true
   @holder = hand
   @running = Stroke.begin(settings.queue, settings.spacing, at.x, at.y)
 }
