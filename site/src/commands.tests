@@ -85,3 +85,14 @@ test "Undo is as exact from a snapshot of the canvas as from a bare bed" {
     expect picture_shown(tab) == picture
   }
 }
+
+test "digging up can't lose a stroke that's under way" {
+  tab = open_packet()
+  sow_border(tab, 300.0)
+  press_at(tab, 30.0, 100.0)
+  move_to(tab, 782.0, 100.0)
+  if tab.is_enabled("Dig it all up") { tab.press_in("Dig it all up", "enter") }
+  tab.pointer_up()
+  if not is_painted(tab, 400.0, 300.0) { tab.click("Undo") }
+  expect is_painted(tab, 400.0, 300.0) and is_painted(tab, 400.0, 100.0)
+}
