@@ -1,4 +1,4 @@
-import test_tabs { BrowserTab, TestColor, wait }
+import test_tabs { BrowserTab, TestColor, css, wait }
 import ./hands {
   advice_shown, color_in_bed, is_painted, move_to, open_packet, picture_shown, press_at, sow_border,
   tally_shown,
@@ -95,4 +95,21 @@ test "digging up can't lose a stroke that's under way" {
   tab.pointer_up()
   if not is_painted(tab, 400.0, 300.0) { tab.click("Undo") }
   expect is_painted(tab, 400.0, 300.0) and is_painted(tab, 400.0, 100.0)
+}
+
+test "no button but Undo takes away a stroke that's under way" {
+  set_time_limit(2m)
+  tab = open_packet()
+  sow_border(tab, 300.0)
+  labels = tab.texts(css("button")).filter(label => label != "" and label != "Undo")
+  expect labels.size >= 7
+  for label in labels {
+    press_at(tab, 30.0, 100.0)
+    move_to(tab, 782.0, 100.0)
+    if tab.is_enabled(label) { tab.press_in(label, "enter") }
+    tab.pointer_up()
+    expect (label, tally_shown(tab))
+      == (label, "2 sowings · 48 pints of hot water · 0 cases of frost")
+    tab.click("Undo")
+  }
 }
