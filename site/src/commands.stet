@@ -24,8 +24,7 @@ pub fn can_run(command: Command) -> Bool {
   match command {
     :undo => album.can_undo or shower.is_on
     :redo => album.can_redo and not shower.is_on
-    :clear => not album.packet.strokes.is_empty()
-    :save => not album.packet.strokes.is_empty() and not shower.is_on
+    :clear | :save => not album.packet.strokes.is_empty() and not shower.is_on
     :abandon => shower.is_on
   }
 }
