@@ -67,6 +67,7 @@ pub fn Stroke.run_water(edit self, pints: Size) {
   // The water falls on the last step, and nowhere else.
   claim @queue == old @queue and @spacing == old @spacing and @steps.size == old @steps.size
   claim every i in 0..@steps.size - 1 { @steps[i] == (old @steps)[i] }
+  claim @last_step().x == old @last_step().x and @last_step().y == old @last_step().y
   claim @last_step().water == min(old @last_step().water + pints, full_tank)
 
   last = @steps.size - 1

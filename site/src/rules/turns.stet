@@ -56,6 +56,13 @@ pub fn turns_of(stroke: Stroke) -> List<Turn> {
   claim every turn in result { turn.from <= turn.to <= stroke.steps.size }
   claim every i in 1..family_size { result[i].from == result[i - 1].to }
 
+  // Only the end of the line cuts a turn short, and only the last bather may outstay theirs.
+  claim every turn in result[..family_size - 1] {
+    turn.to == min(turn.from + stroke.spacing.steps_per_turn, stroke.steps.size)
+  }
+
+  claim every turn in result { turn.from < turn.to or turn.from == stroke.steps.size }
+
   // All the water that runs in a turn is hot, unless those ahead have left too little.
   claim every i, turn in result {
     turn.pints == min(
@@ -100,6 +107,11 @@ pub fn has_late_frost(turns: [Turn]) -> Bool {
 
 // The place in the queue of whoever is under the shower at the end of the line.
 pub fn current_place(stroke: Stroke) -> Size {
+  // The one who's shown under the water is the one who's using it.
+  claim result < family_size
+  claim turns_of(stroke)[result].from < turns_of(stroke)[result].to
+  claim turns_of(stroke)[result].to == stroke.steps.size
+
   min((stroke.steps.size - 1) / stroke.spacing.steps_per_turn, family_size - 1)
 }
 
