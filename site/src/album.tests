@@ -130,3 +130,11 @@ test "a stroke can be brought back after a tab that had run out of room has save
   for _ in 0..3 { second.press("ctrl+z") }
   expect is_painted(second, 400.0, 500.0)
 }
+
+test "a tab that still has the earlier version is followed until this one's first change" {
+  tab = open_packet()
+  tab.store(:local, "packet", json.encode(packet_of([border_with_pauses([0])])))
+  sow_border(tab, 100.0)
+  tab.store(:local, "packet", json.encode(packet_of([])))
+  expect tally_shown(tab) == "2 sowings · 48 pints of hot water · 0 cases of frost"
+}
