@@ -6,7 +6,7 @@ import ./rules/packet { Packet }
 import ./rules/stroke { Stroke }
 
 // Earlier versions of the page kept the packet here. It stands in until the first change.
-live kept_earlier = storage.slot("packet", Packet {})
+live kept_earlier = storage.slot("packet", Packet {}, on.outside_change: take_up_saved())
 
 // Only this area outlasts a browser that's killed.
 live saved =
