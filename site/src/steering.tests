@@ -74,3 +74,9 @@ test "at every spacing, the keyboard can hurry through all six turns, or linger 
       "A fair crop. Nobody is satisfied."
     }
 }
+
+test "the hint about the keys doesn't cover the picture" {
+  tab = open_packet()
+  tab.press_in(css("#bed"), "right")
+  expect not tab.bounding_box(css("#keys")).overlaps(tab.bounding_box(css("#bed")))
+}
