@@ -75,8 +75,13 @@ test "at every spacing, the keyboard can hurry through all six turns, or linger 
     }
 }
 
-test "the hint about the keys doesn't cover the picture" {
+test "the hint about the keys doesn't cover the picture, in any window" {
   tab = open_packet()
   tab.press_in(css("#bed"), "right")
-  expect not tab.bounding_box(css("#keys")).overlaps(tab.bounding_box(css("#bed")))
+  for (width, height) in [(340, 700), (844, 390), (800, 1100), (1280, 800), (1920, 1080)] {
+    tab.resize(width, height)
+    hint = tab.bounding_box(css("#keys"))
+    expect not hint.overlaps(tab.bounding_box(css("#bed")))
+    expect hint.y >= tab.bounding_box(css(".packet")).y
+  }
 }
