@@ -15,7 +15,9 @@
 }
 
 #keys {
-  margin: 0;
+  position: absolute;
+  inset: auto 0 100%;
+  margin: 0 0 0.3rem;
   padding: 0.15rem;
   background: var(--green);
   color: var(--paper);
