@@ -48,9 +48,12 @@ fn versions_of(take draft: Draft) -> List<Packet> {
   versions
 }
 
-// With only two strokes to choose from, the packets often begin alike.
+// With only two strokes to choose from, short packets often begin alike.
+type Picks = List<Bool> where it.size <= 5
+type Changes = List<Picks> where it.size <= 12
+
 test "Undo takes back another tab's strokes one by one, and then brings back all that it could before" (
-  changes: List<List<Bool>>,
+  changes: Changes,
 ) {
   choices = taps(2).strokes
   var draft = Draft()
@@ -65,7 +68,7 @@ test "Undo takes back another tab's strokes one by one, and then brings back all
 
     expected += if strokes == before[0].strokes { before[1..] } else { before }
     draft.take_up(packet)
-    expect versions_of(draft) == expected[..min(expected.size, 1001)]
+    expect versions_of(draft) == expected
   }
 }
 
@@ -94,4 +97,10 @@ test "a resumed packet is undone a stroke at a time for 1,000 steps, and redone"
   expect not draft.can_undo()
   for _ in kept..count { draft.redo() }
   expect draft.packet == packet and not draft.can_redo()
+}
+
+test "another tab's change can be undone when the history is full" {
+  var draft = Draft.resume(taps(1000))
+  draft.take_up(taps(3))
+  expect draft.packet == taps(3) and undone(draft).packet == taps(1000)
 }
