@@ -1,11 +1,22 @@
 import json
-import test_tabs
+import test_tabs { BrowserTab }
 import ./hands {
-  advice_shown, is_painted, move_to, open_packet, picture_shown, press_at, sow_border, tally_shown,
+  advice_shown, hold_still, is_painted, move_to, open_packet, picture_shown, press_at, sow_border,
+  sow_posy, tally_shown,
 }
 import ./rules/samples { border_with_pauses, packet_of }
 
 with test_tabs
+
+const nothing_sown = "Contents: six relatives. Towels included."
+
+// The tally after each of so many clicks.
+fn tallies_after(tab: BrowserTab, button: Str, clicks: Size) -> List<Text> {
+  List.filled_by(clicks, _ => {
+    tab.click(button)
+    tally_shown(tab)
+  })
+}
 
 test "a reload keeps the picture and the advice, and its strokes can still be undone" {
   tab = open_packet()
@@ -39,7 +50,7 @@ test "a saved stroke in which someone skips their turn isn't believed" {
   text = tab.stored(:unsent, "packet") else panic("it was saved")
   tab.store(:unsent, "packet", text.replace("uncle", "teenager"))
   tab.reload()
-  expect tally_shown(tab) == "Contents: six relatives. Towels included."
+  expect tally_shown(tab) == nothing_sown
 }
 
 test "drawing goes on when the browser can't keep any more" {
@@ -60,7 +71,7 @@ test "a reload keeps what each command left" {
   expect tally_shown(tab) == "2 sowings · 48 pints of hot water · 0 cases of frost"
   tab.click("Dig it all up")
   tab.reload()
-  expect tally_shown(tab) == "Contents: six relatives. Towels included."
+  expect tally_shown(tab) == nothing_sown
 }
 
 test "a tab that hasn't heard of another's stroke doesn't erase it" {
@@ -96,7 +107,7 @@ test "a packet that an earlier version kept is taken up, and stays dug up" {
   expect tally_shown(tab) == "2 sowings · 48 pints of hot water · 0 cases of frost"
   tab.click("Dig it all up")
   tab.reload()
-  expect tally_shown(tab) == "Contents: six relatives. Towels included."
+  expect tally_shown(tab) == nothing_sown
 }
 
 test "digging up can still be undone after another tab has drawn" {
@@ -137,4 +148,47 @@ test "a tab that still has the earlier version is followed until this one's firs
   sow_border(tab, 100.0)
   tab.store(:local, "packet", json.encode(packet_of([])))
   expect tally_shown(tab) == "2 sowings · 48 pints of hot water · 0 cases of frost"
+}
+
+test "a packet that was dug up comes back after any number of reloads, until that's undone" {
+  tab = open_packet()
+  hold_still(tab, 5s)
+  before = (picture_shown(tab), advice_shown(tab))
+  expect before.1[0] == "For best results, grow Grandmother alone."
+  tab.click("Dig it all up")
+  for _ in 0..2 { tab.reload() }
+  expect tally_shown(tab) == nothing_sown and tab.is_enabled("Undo")
+  tab.click("Undo")
+  expect (picture_shown(tab), advice_shown(tab)) == before
+  expect tally_shown(tab) == "1 sowing · 240 pints of hot water · 5 cases of frost"
+  tab.reload()
+  expect (picture_shown(tab), advice_shown(tab)) == before
+  expect tallies_after(tab, "Undo", 1) == [nothing_sown] and tab.is_disabled("Undo")
+}
+
+test "after a reload, Undo takes back the newer strokes, the digging up, and the old strokes" {
+  grandmother = "1 sowing · 240 pints of hot water · 5 cases of frost"
+  one_tap = "1 sowing · 24 pints of hot water · 0 cases of frost"
+  two_taps = "2 sowings · 48 pints of hot water · 0 cases of frost"
+  tab = open_packet()
+  hold_still(tab, 5s)
+  tab.click("Dig it all up")
+  for _ in 0..2 { sow_posy(tab) }
+  tab.reload()
+  expect tally_shown(tab) == two_taps
+  expect tallies_after(tab, "Undo", 4) == [one_tap, nothing_sown, grandmother, nothing_sown]
+  expect tallies_after(tab, "Redo", 4) == [grandmother, nothing_sown, one_tap, two_taps]
+  tab.reload()
+  expect tallies_after(tab, "Undo", 3) == [one_tap, nothing_sown, grandmother]
+}
+
+test "it's the latest digging up that's kept" {
+  tab = open_packet()
+  for count in [1, 3] {
+    for _ in 0..count { sow_posy(tab) }
+    tab.click("Dig it all up")
+  }
+
+  tab.reload()
+  expect tallies_after(tab, "Undo", 1) == ["3 sowings · 72 pints of hot water · 0 cases of frost"]
 }

@@ -37,6 +37,15 @@ pub fn sow_border(tab: BrowserTab, y: F64, pause: Duration = 0s, place: Int = 0)
   tab.pointer_up()
 }
 
+pub fn hold_still(tab: BrowserTab, time: Duration, x: F64 = 400.0) {
+  press_at(tab, x, 300.0)
+  wait(time)
+  tab.pointer_up()
+}
+
+// A tap, which uses 24 pints.
+pub fn sow_posy(tab: BrowserTab) { hold_still(tab, 0s) }
+
 // The page takes up these strokes as if another tab had drawn them.
 pub fn put_in_packet(tab: BrowserTab, strokes: [Stroke]) {
   tab.store(:unsent, "packet", json.encode(packet_of(strokes)))
