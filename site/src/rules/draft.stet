@@ -100,7 +100,7 @@ pub fn Draft.redo(edit self) {
   @history.redo(edit @packet)
 }
 
-// A claim can't edit a draft, so these two take the page's own step on a copy.
+// A claim can't edit a draft, so these take the page's own step on a copy.
 fn undone(take draft: Draft) -> Draft {
   draft.undo()
   draft
@@ -109,6 +109,21 @@ fn undone(take draft: Draft) -> Draft {
 fn redone(take draft: Draft) -> Draft {
   draft.redo()
   draft
+}
+
+fn cleared(take draft: Draft) -> Draft {
+  draft.clear()
+  draft
+}
+
+fn sown(take draft: Draft, stroke: Frozen<Stroke>) -> Draft {
+  draft.sow(stroke)
+  draft
+}
+
+spec fn after_sowing(draft: Draft, strokes: [Frozen<Stroke>]) -> Draft {
+  last = strokes.last() else return draft
+  sown(after_sowing(draft, strokes[..strokes.size - 1]), last)
 }
 
 spec fn after_undos(draft: Draft, count: Int) -> Draft {
@@ -139,6 +154,15 @@ pub proof fn redos_take_back_undos(draft: Draft, count: Size) {
   claim count == 0 or draft.can_undo()
 
   if count > 0 { redos_take_back_undos(undone(draft), count - 1) }
+}
+
+// However much is sown after a digging up, the next visit's Undo takes that back, and then brings
+// back the very strokes that were dug up.
+pub proof fn digging_up_outlasts_the_visit(draft: Draft, newer: [Frozen<Stroke>]) {
+  require not draft.packet.strokes.is_empty()
+
+  spec next_visit = Draft.resume(after_sowing(cleared(draft), newer).packet)
+  claim after_undos(next_visit, newer.size + 1).packet.strokes == draft.packet.strokes
 }
 
 // A History doesn't say how many steps it has. It's full if recording another would forget one.

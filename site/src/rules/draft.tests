@@ -1,3 +1,4 @@
+import json
 import ./samples { border_with_pauses, line_through, packet_of }
 
 type Command = sow(pause: u8) | clear | undo | redo
@@ -103,4 +104,47 @@ test "another tab's change can be undone when the history is full" {
   var draft = Draft.resume(taps(1000))
   draft.take_up(taps(3))
   expect draft.packet == taps(3) and undone(draft).packet == taps(1000)
+}
+
+fn reloaded(draft: Draft) -> Draft {
+  Draft.resume(json.try_decode<Packet>(json.encode(draft.packet)) else panic("it reads back"))
+}
+
+// A tab hears nothing until it's switched to, so it may have missed any number of changes.
+type Event = sow(is_first: Bool) | clear | undo | redo | reload | switch_tab
+
+test "whatever two tabs do, Undo can bring back what was last dug up" (events: List<Event>) {
+  choices = taps(2).strokes
+  var draft = Draft(), other = Draft(), buried: List<Frozen<Stroke>>? = none
+  for event in events {
+    before = copy draft.packet.strokes
+    match event {
+      :sow(is_first) => draft.sow(choices[if is_first { 0 } else { 1 }])
+      :clear => draft.clear()
+      :undo => draft.undo()
+      :redo => draft.redo()
+      :reload => draft = reloaded(draft)
+      :switch_tab => {
+        other.take_up(draft.packet)
+        draft = replace(edit other, draft)
+      }
+    }
+
+    if event == :clear and not before.is_empty() { buried = before }
+    if event == :undo and buried == draft.packet.strokes { buried = none }
+    strokes = buried else continue
+    for visit in [draft, reloaded(draft)] {
+      expect versions_of(visit).any(version => version.strokes == strokes)
+    }
+  }
+}
+
+test "what was dug up can be brought back from under more strokes than the history has steps" {
+  var draft = Draft.resume(taps(2))
+  draft.clear()
+  for stroke in taps(1003).strokes { draft.sow(stroke) }
+  for visit in [draft, reloaded(draft)] {
+    sizes = versions_of(visit).map(version => version.strokes.size)
+    expect sizes == List.filled_by(1004, i => 1003 - i) + [2, 1, 0]
+  }
 }
