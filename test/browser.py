@@ -91,9 +91,16 @@ class Browser:
     def tally(self):
         return self.text(".directions .hint")
 
+    def sowings(self):
+        return self.tally().split(" · ")[0]
+
     def click(self, label):
         buttons = "[...document.querySelectorAll('button')]"
         self.run(f"{buttons}.find(it => it.textContent.trim() == '{label}').click()")
+
+    def undo(self, times):
+        for _ in range(times):
+            self.click("Undo")
 
     def mouse(self, kind, x, y):
         bed = self.run("document.querySelector('#bed').getBoundingClientRect().toJSON()")

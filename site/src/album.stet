@@ -32,6 +32,11 @@ fn change(make_change: fn(edit Draft)) {
   @saved.read_again()
   make_change(edit @draft)
   @saved.set(@packet)
+
+  // If there's no room for both, the present picture comes first.
+  if @saved.has_failed and not @packet.dug_up.is_empty() {
+    @saved.set(Packet { ..@packet, dug_up: [] })
+  }
 }
 
 fn take_up_saved() { @draft.take_up(@saved.value) }

@@ -153,6 +153,7 @@ test "a tab that still has the earlier version is followed until this one's firs
 test "a packet that was dug up comes back after any number of reloads, until that's undone" {
   tab = open_packet()
   hold_still(tab, 5s)
+  test_tabs.wait(1s)  // The rest are rinsed.
   before = (picture_shown(tab), advice_shown(tab))
   expect before.1[0] == "For best results, grow Grandmother alone."
   tab.click("Dig it all up")
@@ -191,4 +192,24 @@ test "it's the latest digging up that's kept" {
 
   tab.reload()
   expect tallies_after(tab, "Undo", 1) == ["3 sowings · 72 pints of hot water · 0 cases of frost"]
+}
+
+test "a digging up is still kept after another tab has drawn" {
+  (first, second) = (open_packet(), open_packet())
+  sow_border(first, 300.0, pause: 5s)
+  first.click("Dig it all up")
+  first.close()
+  sow_posy(second)
+  second.reload()
+  expect tallies_after(second, "Undo", 2)
+    == [nothing_sown, "1 sowing · 240 pints of hot water · 5 cases of frost"]
+}
+
+test "a packet that was kept before diggings up were still opens" {
+  tab = open_packet()
+  strokes = json.encode([border_with_pauses([0])])
+  tab.store(:unsent, "packet", "\{\"strokes\":{strokes}\}", is_heard: false)
+  tab.reload()
+  expect tally_shown(tab) == "1 sowing · 24 pints of hot water · 0 cases of frost"
+  expect tallies_after(tab, "Undo", 1) == [nothing_sown] and tab.is_disabled("Undo")
 }

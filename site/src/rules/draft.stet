@@ -5,34 +5,45 @@ import ./stroke { Stroke }
 
 part proofs/draft
 
-pub type Draft { pub readonly packet: Packet, history: History<Packet> }
+// Where the history ends, as it does at the start of a visit, Undo goes on back through the
+// packet's own steps. Meanwhile `retracing` has the packet that it set out from, for Redo.
+pub type Draft { pub readonly packet: Packet, history: History<Packet>, retracing: Packet? }
   claim @history.max_steps == 1000
+  claim if @retracing is some(whole) {
+    not @history.can_undo()
+      and @packet.steps() < whole.steps()
+      and identical(@packet, whole.after_steps(@packet.steps()))
+  }
 
 pub fn Draft.new() -> Draft {
   claim result.packet.strokes.is_empty() and not result.can_undo() and not result.can_redo()
 
-  Draft { packet: Packet {}, history: History<Packet>.new() }
+  Draft.resume(Packet {})
 }
 
-// Takes up a saved packet as if it had just been drawn, so that its strokes can still be undone.
+// Takes up a saved packet, whose strokes and last digging up can still be undone.
 pub fn Draft.resume(packet: Packet) -> Draft {
   claim result.packet == packet
-  claim result.can_undo() == (packet.strokes.size > 0) and not result.can_redo()
+  claim result.can_undo() == (packet != Packet {}) and not result.can_redo()
 
-  var draft = Draft()
-  for stroke in packet.strokes { draft.sow(stroke) }
-  draft
+  Draft { packet, history: History<Packet>.new(), retracing: none }
 }
 
-pub fn Draft.can_undo(self) -> Bool { @history.can_undo() }
+pub fn Draft.can_undo(self) -> Bool { @history.can_undo() or @packet.steps() > 0 }
 
-pub fn Draft.can_redo(self) -> Bool { @history.can_redo() }
+pub fn Draft.can_redo(self) -> Bool { @history.can_redo() or @retracing is not none }
+
+// Begins a step, and forgets what could be redone.
+fn Draft.record(edit self) {
+  @retracing = none
+  @history.record(@packet)
+}
 
 pub fn Draft.sow(edit self, take stroke: Frozen<Stroke>) {
-  claim @packet.strokes == old @packet.strokes + [stroke]
+  claim @packet.strokes == old @packet.strokes + [stroke] and @packet.dug_up == old @packet.dug_up
   claim is_one_step_after(self, old self) and not @can_redo()
 
-  @history.record(@packet)
+  @record()
   @packet.strokes.push(stroke)
   proof keeps_the_past(self, old self)
 }
@@ -42,15 +53,18 @@ pub fn Draft.clear(edit self) {
   claim if old @packet.strokes.is_empty() {
     identical(self, old self)
   } else {
-    is_one_step_after(self, old self) and not @can_redo()
+    @packet.dug_up == old @packet.strokes and is_one_step_after(self, old self) and not @can_redo()
   }
 
-  @keep_first(0)
+  if @packet.strokes.is_empty() { return }
+  @record()
+  @packet = Packet { strokes: [], dug_up: @packet.strokes }
+  proof keeps_the_past(self, old self)
 }
 
 fn Draft.keep_first(edit self, count: Size) {
   proved require count <= @packet.strokes.size
-  claim @packet.strokes == (old @packet.strokes)[..count]
+  claim @packet.strokes == (old @packet.strokes)[..count] and @packet.dug_up == old @packet.dug_up
   claim if count == old @packet.strokes.size {
     identical(self, old self)
   } else {
@@ -58,7 +72,7 @@ fn Draft.keep_first(edit self, count: Size) {
   }
 
   if count == @packet.strokes.size { return }
-  @history.record(@packet)
+  @record()
   @packet.strokes.truncate(count)
   proof keeps_the_past(self, old self)
 }
@@ -68,19 +82,40 @@ pub fn Draft.take_up(edit self, packet: Packet) {
   claim @packet == packet
   claim if packet == old @packet { identical(self, old self) } else { @can_undo() }
 
-  shared = count_shared(@packet, packet)
+  if packet.dug_up != @packet.dug_up { @take_up_digging(packet.dug_up) }
+  @replant(packet.strokes)
+}
+
+// Either these strokes have been dug up, or if there are none, the last digging up was undone.
+fn Draft.take_up_digging(edit self, dug_up: [Frozen<Stroke>]) {
+  claim @packet.dug_up == dug_up and @history.can_undo()
+
+  if dug_up.is_empty() {
+    @record()
+    @packet = Packet { strokes: @packet.dug_up, dug_up: [] }
+  } else {
+    @replant(dug_up)
+    @clear()
+  }
+}
+
+fn Draft.replant(edit self, strokes: [Frozen<Stroke>]) {
+  claim @packet.strokes == strokes and @packet.dug_up == old @packet.dug_up
+  claim if strokes == old @packet.strokes { identical(self, old self) } else { @history.can_undo() }
+
+  shared = count_shared(@packet.strokes, strokes)
   @keep_first(shared)
-  for stroke in packet.strokes[shared..] { @sow(stroke) }
+  for stroke in strokes[shared..] { @sow(stroke) }
 }
 
 // How many strokes two packets have in common before they first differ.
-fn count_shared(a: Packet, b: Packet) -> Size {
-  claim result <= min(a.strokes.size, b.strokes.size) and a.strokes[..result] == b.strokes[..result]
-  claim result == min(a.strokes.size, b.strokes.size) or a.strokes[result] != b.strokes[result]
+fn count_shared(a: [Frozen<Stroke>], b: [Frozen<Stroke>]) -> Size {
+  claim result <= min(a.size, b.size) and a[..result] == b[..result]
+  claim result == min(a.size, b.size) or a[result] != b[result]
 
-  most = min(a.strokes.size, b.strokes.size)
+  most = min(a.size, b.size)
   for i in 0..most {
-    if a.strokes[i] != b.strokes[i] { return i }
+    if a[i] != b[i] { return i }
   }
 
   most
@@ -90,17 +125,27 @@ pub fn Draft.undo(edit self) {
   // What it brings back is claimed by `sow`, `clear` and `redo`.
   claim if old @can_undo() { @can_redo() } else { identical(self, old self) }
 
-  @history.undo(edit @packet)
+  if @history.can_undo() {
+    @history.undo(edit @packet)
+  } else if @packet.steps() > 0 {
+    if @retracing is none { @retracing = @packet }
+    @packet = @packet.after_steps(@packet.steps() - 1)
+  }
 }
 
 pub fn Draft.redo(edit self) {
   // One Undo takes back a Redo, history and all.
   claim identical(if old @can_redo() { undone(self) } else { self }, old self)
 
-  @history.redo(edit @packet)
+  if @retracing is some(whole) {
+    @packet = whole.after_steps(@packet.steps() + 1)
+    if @packet.steps() == whole.steps() { @retracing = none }
+  } else {
+    @history.redo(edit @packet)
+  }
 }
 
-// A claim can't edit a draft, so these take the page's own step on a copy.
+// A claim can't edit a draft, so these two take the page's own step on a copy.
 fn undone(take draft: Draft) -> Draft {
   draft.undo()
   draft
@@ -109,21 +154,6 @@ fn undone(take draft: Draft) -> Draft {
 fn redone(take draft: Draft) -> Draft {
   draft.redo()
   draft
-}
-
-fn cleared(take draft: Draft) -> Draft {
-  draft.clear()
-  draft
-}
-
-fn sown(take draft: Draft, stroke: Frozen<Stroke>) -> Draft {
-  draft.sow(stroke)
-  draft
-}
-
-spec fn after_sowing(draft: Draft, strokes: [Frozen<Stroke>]) -> Draft {
-  last = strokes.last() else return draft
-  sown(after_sowing(draft, strokes[..strokes.size - 1]), last)
 }
 
 spec fn after_undos(draft: Draft, count: Int) -> Draft {
@@ -156,22 +186,27 @@ pub proof fn redos_take_back_undos(draft: Draft, count: Size) {
   if count > 0 { redos_take_back_undos(undone(draft), count - 1) }
 }
 
-// However much is sown after a digging up, the next visit's Undo takes that back, and then brings
-// back the very strokes that were dug up.
-pub proof fn digging_up_outlasts_the_visit(draft: Draft, newer: [Frozen<Stroke>]) {
-  require not draft.packet.strokes.is_empty()
+// However much was sown after a digging up, the next visit's Undo takes that back a stroke at a
+// time, and then brings back the very strokes that were dug up. `clear` and `sow` claim to keep
+// those.
+pub proof fn digging_up_outlasts_the_visit(saved: Packet, count: Size) {
+  spec reached = after_undos(Draft.resume(saved), count).packet.strokes
+  spec newer = saved.strokes.size
+  claim if count <= newer { reached == saved.strokes[..newer - count] }
+  claim if newer < count <= newer + 1 + saved.dug_up.size {
+    reached == saved.dug_up[..saved.dug_up.size - (count - newer - 1)]
+  }
 
-  spec next_visit = Draft.resume(after_sowing(cleared(draft), newer).packet)
-  claim after_undos(next_visit, newer.size + 1).packet.strokes == draft.packet.strokes
+  undos_retrace_the_steps(Draft.resume(saved), count)
 }
 
 // A History doesn't say how many steps it has. It's full if recording another would forget one.
 fn is_full(draft: Draft) -> Bool {
-  draft.can_undo() and recorded(undone(undone(recorded(draft)))) != recorded(undone(draft))
+  draft.history.can_undo() and recorded(undone(undone(recorded(draft)))) != recorded(undone(draft))
 }
 
 // Recording also forgets what could be redone, which leaves only the past to compare.
 fn recorded(take draft: Draft) -> Draft {
-  draft.history.record(draft.packet)
+  draft.record()
   draft
 }

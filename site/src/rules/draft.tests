@@ -15,7 +15,7 @@ test "any run of commands matches a plain list of versions" (commands: List<Comm
       }
       :clear => {
         draft.clear()
-        next = Packet {}
+        if not next.strokes.is_empty() { next = Packet { dug_up: next.strokes } }
       }
       :undo => draft.undo()
       :redo => draft.redo()
@@ -85,18 +85,17 @@ test "the history isn't full until it has 1,000 steps" {
   expect is_full(draft) and not is_full(undone(draft))
 }
 
-test "a resumed packet is undone a stroke at a time for 1,000 steps, and redone" {
+test "a resumed packet is undone a stroke at a time, and redone" {
   count = each(3, 1000, 1003)
   packet = taps(count)
-  kept = max(count - 1000, 0)
   var draft = Draft.resume(packet)
-  for left in reverse kept..count {
+  for left in reverse 0..count {
     draft.undo()
     expect draft.packet.strokes == packet.strokes[..left]
   }
 
   expect not draft.can_undo()
-  for _ in kept..count { draft.redo() }
+  for _ in 0..count { draft.redo() }
   expect draft.packet == packet and not draft.can_redo()
 }
 
@@ -130,8 +129,11 @@ test "whatever two tabs do, Undo can bring back what was last dug up" (events: L
       }
     }
 
+    // A Redo may redo a digging up, or the other tab's Undo of one.
+    is_dug_up = not before.is_empty() and draft.packet == Packet { dug_up: before }
     if event == :clear and not before.is_empty() { buried = before }
-    if event == :undo and buried == draft.packet.strokes { buried = none }
+    if event == :redo and is_dug_up { buried = before }
+    if event is :undo | :redo and buried == draft.packet.strokes { buried = none }
     strokes = buried else continue
     for visit in [draft, reloaded(draft)] {
       expect versions_of(visit).any(version => version.strokes == strokes)

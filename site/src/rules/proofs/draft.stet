@@ -1,4 +1,4 @@
-// Why a change leaves all the earlier steps as they were.
+// Why a change leaves all the earlier steps as they were, and where Undo goes with no history.
 part of draft
 
 spec fn have_same_past(a: Draft, b: Draft) -> Bool {
@@ -21,4 +21,12 @@ proof fn same_past_undoes_alike(a: Draft, b: Draft, count: Size) {
   claim undoes_alike(a, b, count)
 
   if count > 0 { same_past_undoes_alike(undone(a), undone(b), count - 1) }
+}
+
+proof fn undos_retrace_the_steps(draft: Draft, count: Size) {
+  require not draft.history.can_undo()
+  claim after_undos(draft, count).packet
+    == draft.packet.after_steps(max(draft.packet.steps() - count, 0))
+
+  if count > 0 { undos_retrace_the_steps(undone(draft), count - 1) }
 }
