@@ -1,5 +1,8 @@
 import test_tabs { BrowserTab, TestColor, css, open_tab, wait }
-import ./hands { color_in_bed, is_painted, move_to, open_packet, press_at, sow_border }
+import ./hands {
+  advice_shown, color_in_bed, hold_still, is_painted, move_to, open_packet, press_at, sow_border,
+  sow_posy, tally_shown,
+}
 
 with test_tabs
 
@@ -89,4 +92,24 @@ test "the note that's printed beside a face is that relative's" {
   expect is_uncles_note_long(tab)  // "Uncle appears without being sown."
   sow_border(tab, 300.0, pause: 5s)
   expect not is_uncles_note_long(tab)  // "Uncle tolerates cold."
+}
+
+test "the headline doesn't deny an earlier stroke's frost" {
+  (taps, tally) = each((0, "2 sowings · 314"), (1, "3 sowings · 338"))
+  tab = open_packet()
+  hold_still(tab, 5s)
+  tab.click("Send the first to the back")
+  for _ in 0..taps { sow_posy(tab) }
+  hold_still(tab, 1s, x: 150.0)
+  expect tally_shown(tab) == "{tally} pints of hot water · 5 cases of frost"
+  expect advice_shown(tab)[0] == "No further frost, but keep an eye on the Teenager."
+}
+
+test "frost that has been dug up doesn't count" {
+  tab = open_packet()
+  hold_still(tab, 5s)
+  tab.click("Dig it all up")
+  hold_still(tab, 1s)
+  expect tally_shown(tab) == "1 sowing · 74 pints of hot water · 0 cases of frost"
+  expect advice_shown(tab)[0] == "No frost, but keep an eye on Grandmother."
 }
