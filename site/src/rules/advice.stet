@@ -21,6 +21,13 @@ pub fn advice_for(packet: Packet) -> Advice {
 }
 
 fn headline(sowings: [List<Turn>]) -> Text {
+  // It never denies frost that the tally counts, and only speaks of further frost if there's been
+  // some.
+  claim if result.starts_with("No frost") { sowings.all(turns => cases_of_frost(turns) == 0) }
+  claim if result.starts_with("No further frost") {
+    sowings.any(turns => cases_of_frost(turns) > 0)
+  }
+
   latest = sowings.last() else return "Sow in a queue. Water once."
   thirstiest = latest.min_by(turn => -turn.pints) else panic("a sowing has six turns")
   culprit = thirstiest.bather.in_sentence()

@@ -100,3 +100,25 @@ test "frost is reported exactly when some has come up" (doodle: Doodle) {
 test "frost is reported to the last pint and the last step" {
   for stroke in close_calls(each(Spacing.all)) { expect_frost_reported_as_grown(stroke) }
 }
+
+// There's one for each headline.
+type Crop = fair | watched | thriving | late_frost | some_frozen | five_frozen
+
+table stroke_of(crop: Crop) -> Stroke {
+  :fair        => border_with_pauses([0])
+  :watched     => border_with_pauses([0, 0, 31])
+  :thriving    => border_with_pauses([36; 6])
+  :late_frost  => line_through([(30.0, 300.0, 216), (790.0, 300.0, 0)])
+  :some_frozen => border_with_pauses([10, 200, 50])
+  :five_frozen => border_with_pauses([236])
+}
+
+test "earlier strokes only change the headline from no frost to no further frost" {
+  crops = [each(Crop.all), each(Crop.all), each(Crop.all)]
+  advice = advice_for(packet_of(crops.map(stroke_of)))
+  had_frost = crops[..2].any(crop => crop is :late_frost | :some_frozen | :five_frozen)
+  alone = advice_for(packet_of([stroke_of(crops[2])])).headline
+  further = "No further frost, but keep an eye on Mother."
+  expect advice.headline == if crops[2] == :watched and had_frost { further } else { alone }
+  if advice.headline.starts_with("No frost") { expect advice.tally.ends_with("· 0 cases of frost") }
+}
