@@ -46,6 +46,10 @@ fn headline(sowings: [List<Turn>]) -> Text {
     return "All six have thrived. This should not be relied upon."
   }
 
+  if sowings.any(turns => cases_of_frost(turns) > 0) {
+    return "No further frost, but keep an eye on {culprit}."
+  }
+
   "No frost, but keep an eye on {culprit}."
 }
 
