@@ -213,3 +213,18 @@ test "a packet that was kept before diggings up were still opens" {
   expect tally_shown(tab) == "1 sowing · 24 pints of hot water · 0 cases of frost"
   expect tallies_after(tab, "Undo", 1) == [nothing_sown] and tab.is_disabled("Undo")
 }
+
+const unreadable_notice = "Your last packet could not be read. This is a fresh one."
+
+test "a packet that can't be read gets a notice, and is set aside" {
+  tab = open_packet()
+  sow_posy(tab)
+  tab.store(:unsent, "packet", "nonsense", is_heard: false)
+  tab.reload()
+  expect tally_shown(tab) == nothing_sown and tab.is_visible(unreadable_notice)
+  sow_posy(tab)
+  tab.reload()
+  expect tally_shown(tab) == "1 sowing · 24 pints of hot water · 0 cases of frost"
+  expect not tab.is_visible(unreadable_notice)
+  expect tab.stored(:unsent, "packet.unread") == "nonsense"
+}
