@@ -228,3 +228,42 @@ test "a packet that can't be read gets a notice, and is set aside" {
   expect not tab.is_visible(unreadable_notice)
   expect tab.stored(:unsent, "packet.unread") == "nonsense"
 }
+
+type Kept = nothing | empty | sown | cut_short | breaking_a_rule
+
+fn text_of(kept: Kept) -> Text? {
+  sown = json.encode(packet_of([border_with_pauses([0])]))
+  match kept {
+    :nothing => none
+    :empty => json.encode(packet_of([]))
+    :sown => sown
+    :cut_short => sown.first_bytes(100)
+    :breaking_a_rule => sown.replace("uncle", "teenager")
+  }
+}
+
+test "the notice shows, over an empty packet, exactly when the last one kept can't be read" {
+  set_time_limit(3m)
+  tab = open_packet()
+  for earlier in [Kept.nothing, :sown, :cut_short] {
+    for latest in Kept.all {
+      tab.store(:local, "packet", text_of(earlier), is_heard: false)
+      tab.store(:unsent, "packet", text_of(latest), is_heard: false)
+      tab.reload()
+      last = if latest == :nothing { earlier } else { latest }
+      expect (earlier, latest, tab.is_visible(unreadable_notice), tally_shown(tab) != nothing_sown)
+        == (earlier, latest, last is :cut_short | :breaking_a_rule, last == :sown)
+    }
+  }
+}
+
+test "a packet that becomes unreadable in an open tab gets the notice, and can be brought back" {
+  is_heard = each(true, false)
+  tab = open_packet()
+  sow_border(tab, 300.0, pause: 5s)
+  tab.store(:unsent, "packet", "nonsense", is_heard: is_heard)
+  sow_posy(tab)
+  expect tab.is_visible(unreadable_notice)
+  expect tallies_after(tab, "Undo", 2)
+    == [nothing_sown, "1 sowing · 240 pints of hot water · 5 cases of frost"]
+}
