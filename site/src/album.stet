@@ -1,5 +1,6 @@
 // The packet that's being worked on. The browser keeps it between visits.
 import storage
+import widgets/toasts
 import ./rules/advice { advice_for }
 import ./rules/draft { Draft }
 import ./rules/packet { Packet }
@@ -12,7 +13,8 @@ live kept_earlier = storage.slot("packet", Packet {}, on.outside_change: take_up
 live saved =
   storage.slot("packet", @kept_earlier.value, area: :unsent, on.outside_change: take_up_saved())
 
-var draft = Draft.resume(@saved.value)
+// The earlier version's packet doesn't stand in for a later one that can't be read.
+var draft = Draft.resume(if @saved.is_unreadable { Packet {} } else { @saved.value })
 
 pub live packet = @draft.packet
 pub live advice = advice_for(@packet)
@@ -39,4 +41,16 @@ fn change(make_change: fn(edit Draft)) {
   }
 }
 
-fn take_up_saved() { @draft.take_up(@saved.value) }
+fn take_up_saved() {
+  if not @saved.is_unreadable { @draft.take_up(@saved.value) }
+}
+
+task warn_if_unreadable {
+  if @saved.found is none and (@saved.is_unreadable or @kept_earlier.is_unreadable) {
+    toasts.show(
+      "Your last packet could not be read. This is a fresh one.",
+      kind: :warning,
+      duration: 0s,
+    )
+  }
+}

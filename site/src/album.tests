@@ -257,13 +257,14 @@ test "the notice shows, over an empty packet, exactly when the last one kept can
   }
 }
 
-test "a packet that becomes unreadable in an open tab gets the notice, and can be brought back" {
+test "an open tab holds on to its picture when the kept one becomes unreadable" {
   is_heard = each(true, false)
   tab = open_packet()
   sow_border(tab, 300.0, pause: 5s)
   tab.store(:unsent, "packet", "nonsense", is_heard: is_heard)
+  tab.store(:local, "packet", text_of(:sown), is_heard: is_heard)
   sow_posy(tab)
-  expect tab.is_visible(unreadable_notice)
-  expect tallies_after(tab, "Undo", 2)
-    == [nothing_sown, "1 sowing · 240 pints of hot water · 5 cases of frost"]
+  expect not tab.is_visible(unreadable_notice)
+  tab.reload()
+  expect tally_shown(tab) == "2 sowings · 264 pints of hot water · 5 cases of frost"
 }
