@@ -1,12 +1,10 @@
 import test_tabs { BrowserTab, TestColor, css, open_tab, wait }
 import ./hands {
-  advice_shown, color_in_bed, hold_still, is_painted, move_to, open_packet, press_at, sow_border,
+  advice_shown, color_in_bed, hold_still, is_painted, move_to, open_packet, press_at, queue_shown, sow_border,
   sow_posy, tally_shown,
 }
 
 with test_tabs
-
-fn queue_shown(tab: BrowserTab) -> Text { tab.texts(css(".bather strong")).join(", ") }
 
 test "the packet is printed on cream paper" {
   tab = open_tab("/")

@@ -67,6 +67,8 @@ pub fn is_blue(color: TestColor) -> Bool { color.b > color.g + 15 and color.g > 
 
 pub fn is_green(color: TestColor) -> Bool { color.g > color.r and color.g > color.b }
 
+pub fn queue_shown(tab: BrowserTab) -> Text { tab.texts(css(".bather strong")).join(", ") }
+
 pub fn advice_shown(tab: BrowserTab) -> List<Text> { tab.texts(css(".directions :is(p, li)")) }
 
 pub fn tally_shown(tab: BrowserTab) -> Text { tab.texts(css(".directions .hint")).join("") }

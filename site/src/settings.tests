@@ -1,0 +1,98 @@
+import test_tabs { BrowserTab, css, role, wait }
+import ./hands { advice_shown, open_packet, picture_shown, queue_shown, sow_posy }
+
+with test_tabs
+
+const usual = "Grandmother, The Teenager, Mother, Father, Baby, Uncle"
+const one_sent_back = "The Teenager, Mother, Father, Baby, Uncle, Grandmother"
+
+fn settings_shown(tab: BrowserTab) -> (Text, Text) {
+  (queue_shown(tab), tab.texts(css("[aria-label=Spacing] [aria-pressed=true]")).join(", "))
+}
+
+fn has_notice(tab: BrowserTab) -> Bool { tab.count(role(:alert)) + tab.count(css(".toasts *")) > 0 }
+
+fn open_with_choices() -> BrowserTab {
+  tab = open_packet()
+  tab.click("Send the first to the back")
+  tab.click("Wreath")
+  tab
+}
+
+test "the queue and the spacing are kept, with nothing drawn" {
+  tab = open_with_choices()
+  tab.reload()
+  expect settings_shown(tab) == (one_sent_back, "Wreath") and tab.is_disabled("Undo")
+  tab.drag(css("strong", text: "Uncle"), css("strong", text: "The Teenager"))
+  tab.reload()
+  expect queue_shown(tab) == "Uncle, The Teenager, Mother, Father, Baby, Grandmother"
+}
+
+test "a setting that's damaged goes back to the usual, with no notice and the same picture" {
+  set_time_limit(2m)
+  tab = open_with_choices()
+  sow_posy(tab)
+  wait(1s)
+  before = (picture_shown(tab), advice_shown(tab))
+  kept = tab.stored(:local, "queue") else panic("it was saved")
+  for damaged in [
+    kept.replace("uncle", "mother"),
+    kept.replace(`"uncle",`, ""),
+    kept.replace(`"uncle"`, `"uncle","uncle"`),
+    kept.replace("uncle", "aunt"),
+    "nonsense",
+  ] {
+    tab.store(:local, "queue", damaged, is_heard: false)
+    tab.reload()
+    expect settings_shown(tab) == (usual, "Wreath") and not has_notice(tab)
+    expect (picture_shown(tab), advice_shown(tab)) == before
+  }
+
+  tab.store(:local, "spacing", `"hedge"`, is_heard: false)
+  tab.reload()
+  expect settings_shown(tab) == (usual, "Border") and not has_notice(tab)
+}
+
+test "an open tab keeps its own, and a visit begins with the last of each from any tab" {
+  (first, second) = (open_packet(), open_packet())
+  first.click("Wreath")
+  second.click("Send the first to the back")
+  sow_posy(first)
+  expect settings_shown(first) == (usual, "Wreath")
+  expect settings_shown(second) == (one_sent_back, "Border")
+  expect settings_shown(open_packet()) == (one_sent_back, "Wreath")
+  second.click("Border")
+  expect settings_shown(open_packet()) == (one_sent_back, "Border")
+}
+
+test "a choice is kept by a tab that hasn't heard of another's" {
+  tab = open_with_choices()
+  tab.store(:local, "spacing", `"lettering"`, is_heard: false)
+  tab.click("Wreath")
+  tab.reload()
+  expect settings_shown(tab) == (one_sent_back, "Wreath")
+}
+
+test "Undo, Redo and digging up leave them alone" {
+  tab = open_packet()
+  sow_posy(tab)
+  tab.click("Send the first to the back")
+  tab.click("Wreath")
+  for button in ["Undo", "Redo", "Dig it all up", "Undo"] {
+    tab.click(button)
+    expect settings_shown(tab) == (one_sent_back, "Wreath")
+  }
+
+  tab.reload()
+  expect settings_shown(tab) == (one_sent_back, "Wreath")
+}
+
+test "they can still be chosen when the browser can't keep them" {
+  tab = open_packet()
+  tab.set_storage_full(true)
+  tab.click("Send the first to the back")
+  tab.click("Wreath")
+  expect settings_shown(tab) == (one_sent_back, "Wreath") and not has_notice(tab)
+  sow_posy(tab)
+  expect has_notice(tab)
+}
