@@ -2,6 +2,7 @@
 import http.server
 import json
 import os
+import pathlib
 import shutil
 import signal
 import subprocess
@@ -23,8 +24,8 @@ def serve_site():
     return f"http://127.0.0.1:{server.server_port}/"
 
 
-def expect_soon(what, read, expected):
-    deadline = time.monotonic() + 30
+def expect_soon(what, read, expected, seconds=30):
+    deadline = time.monotonic() + seconds
     while (found := read()) != expected:
         if time.monotonic() > deadline:
             raise SystemExit(f"{what}: expected {expected}, and found {found}")
@@ -47,6 +48,7 @@ class Browser:
              f"--user-data-dir={profile}"],
             stdin=subprocess.PIPE, stdout=subprocess.PIPE, start_new_session=True)
         self.session = {}
+        self.downloads = pathlib.Path(profile, "downloads")
 
     def __enter__(self):
         return self
@@ -81,6 +83,7 @@ class Browser:
         target = self.call("Target.createTarget", url="about:blank")
         self.session = self.call("Target.attachToTarget", flatten=True, **target)
         self.call("Page.enable")
+        self.call("Browser.setDownloadBehavior", behavior="allow", downloadPath=str(self.downloads))
         self.call("Page.addScriptToEvaluateOnNewDocument", source=first_script)
         self.call("Page.navigate", url=address)
         expect_soon("The page opened", lambda: self.run("!!document.querySelector('#paper')"), True)
@@ -101,6 +104,13 @@ class Browser:
     def undo(self, times):
         for _ in range(times):
             self.click("Undo")
+
+    def take_download(self):
+        expect_soon("The download", lambda: len(list(self.downloads.glob("*.png"))), 1, seconds=120)
+        [file] = self.downloads.glob("*.png")
+        contents = file.read_bytes()
+        file.unlink()
+        return contents
 
     def mouse(self, kind, x, y):
         bed = self.run("document.querySelector('#bed').getBoundingClientRect().toJSON()")

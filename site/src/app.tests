@@ -1,7 +1,7 @@
 import test_tabs { BrowserTab, TestColor, css, open_tab, wait }
 import ./hands {
-  advice_shown, color_in_bed, hold_still, is_painted, move_to, open_packet, press_at, queue_shown, sow_border,
-  sow_posy, tally_shown,
+  advice_shown, color_in_bed, hold_still, is_painted, move_to, open_packet, press_at, queue_shown,
+  sow_border, sow_posy, tally_shown,
 }
 
 with test_tabs

@@ -17,17 +17,22 @@ const keys: List<shortcuts.Command<Command>> = [
 var listener = shortcuts.Listener()
 
 pub fn press(event: KeyEvent) {
-  if @listener.press(event, keys.filter(key => can_run(key.id))) is some(command) { run(command) }
+  // While a picture is printing, Ctrl+S mustn't fall through to the browser's own Save.
+  ours = keys.filter(key => can_run(key.id) or (key.id == :save and picture_file.save.running))
+  if @listener.press(event, ours) is some(command) and can_run(command) { run(command) }
 }
 
 pub fn can_run(command: Command) -> Bool {
   match command {
     :undo => album.can_undo or shower.is_on
     :redo => album.can_redo and not shower.is_on
-    :clear | :save => not album.packet.strokes.is_empty() and not shower.is_on
+    :clear => has_finished_picture()
+    :save => has_finished_picture() and not picture_file.save.running
     :abandon => shower.is_on
   }
 }
+
+fn has_finished_picture() -> Bool { not album.packet.strokes.is_empty() and not shower.is_on }
 
 pub fn run(command: Command) {
   // A stroke in progress is the latest change, so it's all that Undo takes back.

@@ -12,17 +12,39 @@ const file_name = "hardy-household-varieties.png"
 // This prints six inches wide at 300 dots to the inch.
 const pixel_width = 1800
 
+pub data Progress { done: Size = 0, total: Size = 0 }
+
+var painted = Progress {}
+pub live progress: Progress? = if save.running { @painted } else { none }
+
+// `packet` is the action's own copy, so nothing that's done meanwhile gets into the picture.
 pub action save(packet: Packet) {
   skip if running
 
-  canvas = document.create_element("canvas")
-  pen = wiped(canvas, pixel_width)
-  draw_paper(pen, advice_for(packet))
-  for stroke in packet.strokes { draw_stroke(pen, stroke.value) }
-  if await canvas.blob("image/png") is some(picture) {
+  if await print(packet) is some(picture) {
     Files.download(File([picture], file_name, type: "image/png"))
     toasts.show("Packet saved. Store in a cool, dry place.", kind: :success)
   } else {
     toasts.show("This browser couldn't make the picture.", kind: :error)
   }
+}
+
+fn print(packet: Packet) -> Blob? {
+  @painted = Progress { total: packet.strokes.size }
+  canvas = document.create_element("canvas")
+  pen = wiped(canvas, pixel_width)
+  draw_paper(pen, advice_for(packet))
+  for stroke in packet.strokes {
+    await let_page_answer()
+    draw_stroke(pen, stroke.value)
+    @painted.done += 1
+  }
+
+  await canvas.blob("image/png")
+}
+
+// A hidden tab gets no frames, and its timers take a second. So it waits for a read, which isn't
+// slowed.
+fn let_page_answer() {
+  if Window.is_visible() { await sleep(1ms) } else { _ = await Blob(["."]).text() }
 }

@@ -1,14 +1,19 @@
 import test_tabs { BrowserTab, wait }
 import ./bitmap { Bitmap, pixels_differing, read_png }
-import ./hands { advice_shown, open_packet, press_at, put_in_packet, sow_border }
-import ./rules/samples { border_with_pauses, tangle }
+import ./hands {
+  advice_shown, is_painted, move_to, open_packet, press_at, put_in_packet, sow_border, tally_shown,
+}
+import ./rules/samples { border_with_pauses, line_through, tangle }
 
 with test_tabs
 
 pub fn saved_picture(tab: BrowserTab) -> List<u8> {
   count = tab.downloads().size
   tab.click("Save as a picture")
+  next_download(tab, count)
+}
 
+fn next_download(tab: BrowserTab, count: Int) -> List<u8> {
   // The browser encodes the picture in real time, which one long wait would skip past.
   while tab.downloads().size == count { wait(10ms) }
   tab.downloads()[count].body
@@ -80,4 +85,65 @@ test "a picture that's saved while the page is still painting or rinsing has all
   wait(5s)
   expect tab.is_visible("Hot. The bathroom is free.")
   expect saved_picture(tab) == early
+}
+
+test "saving counts the strokes, and digging up meanwhile neither waits nor changes the file" {
+  set_time_limit(5m)
+  tab = open_packet()
+  put_in_packet(tab, List.filled_by(60, i => line_through([
+    (F64(13 * i), F64(i * 277 % 620), 100),
+  ])))
+  undisturbed = saved_picture(tab)
+  tab.click("Save as a picture")
+  expect tab.is_disabled("Printing… 0 of 60")
+  wait(10ms)
+  tab.press("ctrl+s")
+  expect is_painted(tab, 13.0, 277.0)
+  tab.click("Dig it all up")
+  expect tab.is_disabled("Printing… 10 of 60") and not is_painted(tab, 13.0, 277.0)
+  expect next_download(tab, 1) == undisturbed
+  wait(10s)
+  expect tab.downloads().size == 2 and tab.is_visible("Save as a picture")
+}
+
+type Meanwhile = sow | undo | redo | other_tab | resize | hide
+
+test "nothing that's done while a picture is printing gets into it" {
+  set_time_limit(3m)
+  tab = open_packet()
+  var files = Set<List<u8>>()
+  for meanwhile in Meanwhile.all {
+    put_in_packet(tab, tangle(4))
+    tab.click("Undo")
+    if files.is_empty() { files.add(saved_picture(tab)) }
+    (count, before) = (tab.downloads().size, tally_shown(tab))
+    tab.press("ctrl+s")
+    wait(1ms)
+    match meanwhile {
+      :sow => sow_border(tab, 300.0)
+      :undo => tab.click("Undo")
+      :redo => tab.click("Redo")
+      :other_tab => put_in_packet(tab, [border_with_pauses([240])])
+      :resize => tab.resize(1280, 700)
+      :hide => tab.hide()
+    }
+
+    expect tab.is_disabled("Printing… 1 of 3")
+    expect (tally_shown(tab) == before) == (meanwhile is :resize | :hide)
+    files.add(next_download(tab, count))
+    expect (meanwhile, files.size) == (meanwhile, 1)
+  }
+}
+
+test "asking again leaves a stroke that's under way alone, and so does the download" {
+  tab = open_packet()
+  sow_border(tab, 300.0)
+  tab.click("Save as a picture")
+  press_at(tab, 30.0, 100.0)
+  tab.press("ctrl+s")
+  _ = next_download(tab, 0)
+  move_to(tab, 782.0, 100.0)
+  tab.pointer_up()
+  expect is_painted(tab, 700.0, 100.0) and tally_shown(tab).starts_with("2 sowings")
+  expect tab.downloads().size == 1 and tab.is_enabled("Save as a picture")
 }

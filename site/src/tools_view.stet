@@ -1,6 +1,7 @@
 // The controls beside the packet.
 import icons { Icon }
 import ./commands { Command }
+import ./picture_file
 import ./rules/stroke { Spacing }
 import ./settings
 
@@ -24,7 +25,12 @@ pub view ToolsView() {
     </div>
     <CommandButton command={:clear}><Icon name={icons.shovel}/>"Dig it all up"</CommandButton>
     <CommandButton command={:save} class="primary">
-      <Icon name={icons.download}/>"Save as a picture"
+      <Icon name={icons.download}/>
+      if picture_file.progress is some(progress) {
+        "Printing… {progress.done} of {progress.total}"
+      } else {
+        "Save as a picture"
+      }
     </CommandButton>
   </section>
 }
