@@ -24,6 +24,16 @@ graphics = """
   }
 """
 
+save_and_reset_midway = """
+  const button = document.querySelector("button.primary")
+  new MutationObserver((_, observer) => {
+    if (!button.textContent.includes("2 of 5")) return
+    observer.disconnect()
+    resetGraphics()
+  }).observe(button, { subtree: true, childList: true, characterData: true })
+  button.click()
+"""
+
 
 def every_canvas():
     pictures = browser.run("[...document.querySelectorAll('canvas')].map(it => it.toDataURL())")
@@ -64,6 +74,12 @@ with TemporaryDirectory(ignore_cleanup_errors=True) as profile, Browser(profile)
     expect_to_outlast_reset("A sown packet", every_canvas)
     browser.click("Undo")
     expect_soon("An Undo after a reset", every_canvas, at_snapshot)
+
+    browser.click("Save as a picture")
+    undisturbed = zlib.crc32(browser.take_download())
+    browser.run(save_and_reset_midway)
+    saved = zlib.crc32(browser.take_download())
+    expect_soon("A picture that was being saved", lambda: saved, undisturbed, seconds=0)
 
     browser.mouse("mousePressed", 30, 250)
     browser.mouse("mouseMoved", 782, 250)

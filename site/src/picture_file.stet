@@ -1,7 +1,7 @@
 // Saves the whole packet, advice and all, as a picture.
 import browser
 import widgets/toasts
-import ./art/cel { wiped }
+import ./art/cel { has_been_reset, wiped }
 import ./art/paper { draw_paper }
 import ./art/plants { draw_stroke }
 import ./rules/advice { advice_for }
@@ -40,7 +40,8 @@ fn print(packet: Packet) -> Blob? {
     @painted.done += 1
   }
 
-  await canvas.blob("image/png")
+  picture = await canvas.blob("image/png")
+  if has_been_reset(pen) { await print(packet) } else { picture }
 }
 
 // A hidden tab gets no frames, and its timers take a second. So it waits for a read, which isn't

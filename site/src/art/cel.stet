@@ -23,6 +23,14 @@ pub fn pen_of(canvas: HTMLCanvasElement) -> Pen {
   canvas.get_context("2d") else panic("these canvases are only used for 2D")
 }
 
+// Whether a reset of the GPU has taken what this pen painted. It takes the scale that `wiped` set
+// too, so this can't tell for a canvas that has one pixel to each of the packet's units.
+pub fn has_been_reset(pen: Pen) -> Bool {
+  // Not every browser can be asked.
+  is_lost = pen.is_context_lost() catch _ { false }
+  is_lost or pen.get_transform().is_identity
+}
+
 // Lays one canvas over another of the same size, pixel for pixel.
 pub fn overlay(pen: Pen, cel: HTMLCanvasElement) {
   pen.save()
