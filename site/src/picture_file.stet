@@ -32,11 +32,15 @@ pub action save(packet: Packet) {
 fn print(packet: Packet) -> Blob? {
   @painted = Progress { total: packet.strokes.size }
   canvas = document.create_element("canvas")
+  _ = canvas.get_context("2d", will_read_frequently: false)  // Reads mustn't move it off the GPU.
   pen = wiped(canvas, pixel_width)
   draw_paper(pen, advice_for(packet))
   for stroke in packet.strokes {
     await let_page_answer()
     draw_stroke(pen, stroke.value)
+
+    // Reading a pixel waits for the GPU, which could otherwise leave all its work for the end.
+    _ = pen.get_image_data(0, 0, 1, 1)
     @painted.done += 1
   }
 
