@@ -69,6 +69,9 @@
   &:hover:enabled { filter: brightness(1.06) }
   &[aria-pressed="true"] { border-color: var(--green); background: var(--green); color: #fbf3da }
   &.primary { border-color: var(--red); background: var(--red); color: #fbf3da }
+
+  /* It's off, but its count has to be easy to read. */
+  &[aria-busy="true"] { background: none; color: var(--red); opacity: 1 }
 }
 
 /* With no room at the sides, the labels go below the packet, in the order they're reached for. */

@@ -24,7 +24,7 @@ pub view ToolsView() {
       <CommandButton command={:redo}><Icon name={icons.redo_2}/>"Redo"</CommandButton>
     </div>
     <CommandButton command={:clear}><Icon name={icons.shovel}/>"Dig it all up"</CommandButton>
-    <CommandButton command={:save} class="primary">
+    <CommandButton command={:save} class="primary" aria-busy={picture_file.save.running}>
       <Icon name={icons.download}/>
       if picture_file.progress is some(progress) {
         "Printing… {progress.done} of {progress.total}"
