@@ -122,7 +122,7 @@ fn count_shared(a: [Frozen<Stroke>], b: [Frozen<Stroke>]) -> Size {
 }
 
 pub fn Draft.undo(edit self) {
-  // What it brings back is claimed by `sow`, `clear` and `redo`.
+  // What it brings back is claimed by `sow`, `clear`, `redo` and `digging_up_outlasts_the_visit`.
   claim if old @can_undo() { @can_redo() } else { identical(self, old self) }
 
   if @history.can_undo() {
