@@ -125,3 +125,15 @@ test "a stroke that's undone while it's running or rinsing leaves no mark" {
     expect pixels_differing(once_painted(tab), before) == 0
   }
 }
+
+test "every pixel of a packet that was dug up comes back after a reload" {
+  set_time_limit(2m)
+  tab = open_packet()
+  put_in_packet(tab, tangle(strokes_per_snapshot + 1))
+  sow_border(tab, 300.0, pause: 5s)
+  before = once_painted(tab)
+  tab.click("Dig it all up")
+  for _ in 0..2 { tab.reload() }
+  tab.click("Undo")
+  expect pixels_differing(once_painted(tab), before) == 0
+}
