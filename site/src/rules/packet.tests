@@ -5,3 +5,10 @@ test "a packet reads back as it was kept" (doodles: List<Doodle>, dug_up: List<D
   packet.dug_up = dug_up.map(doodle => Frozen.of(doodle.stroke()))
   expect json.try_decode<Packet>(json.encode(packet)) == packet
 }
+
+test "a freehand stroke is kept as the very text that it was before there were trellises" {
+  queue = `["grandmother","teenager","mother","father","baby","uncle"]`
+  kept = `{"queue":` + queue + `,"spacing":"border","steps":[{"x":3,"y":4,"water":5}]}`
+  stroke = json.decode<Stroke>(kept)
+  expect stroke.trellis is none and json.encode(stroke) == kept
+}

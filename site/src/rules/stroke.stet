@@ -1,7 +1,7 @@
 // What the hand did: where the shower went, and how long it ran at each place. A stroke holds
 // nothing else, and everything that's drawn or advised is worked out from it.
 import json { Json }
-import ./family { Queue }
+import ./family { Queue, family_size }
 import ./tank { Pints, full_tank }
 
 // The bed is the part of the packet that can be drawn on.
@@ -25,12 +25,23 @@ pub Spacing is Json
 pub type BedX = Int where 0 <= it <= bed_width
 pub type BedY = Int where 0 <= it <= bed_height
 
+pub data Spot is Json { x: BedX, y: BedY }
+
 // `water` is what ran here, hot or cold. Past a tankful it makes no difference, and isn't counted.
-pub data Step is Json { x: BedX, y: BedY, water: Pints = 0 }
+// On a trellis, a step is the short length of wire from here to `wire_to`. The next one begins
+// there too, unless there's a gap.
+pub data Step is Json { x: BedX, y: BedY, water: Pints = 0, wire_to: Spot? = none }
 
 pub type Line = List<Step> where 1 <= it.size <= max_steps
 
-pub data Stroke is Json { queue: Queue, spacing: Spacing, steps: Line }
+pub type Sixth = Int where 1 <= it <= max_steps / family_size
+
+// What a stroke keeps of the trellis that it was grown on, apart from the wire that's in its steps.
+pub data Trellis is Json { steps_per_turn: Sixth }
+
+pub data Stroke is Json { queue: Queue, spacing: Spacing, steps: Line, trellis: Trellis? = none }
+
+pub fn Stroke.steps_per_turn(self) -> Size { @trellis?.steps_per_turn else @spacing.steps_per_turn }
 
 // The nearest place in the bed, so a line that strays outside runs along the edge.
 fn step_near(x: F64, y: F64) -> Step {

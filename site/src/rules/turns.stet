@@ -15,7 +15,7 @@ pub data Turn { bather: Relative, from: Size, cold_from: Size, to: Size, pints: 
 // has all the rest of the line.
 fn first_step(stroke: Stroke, place: Size) -> Size {
   if place >= family_size { return stroke.steps.size }
-  min(place * stroke.spacing.steps_per_turn, stroke.steps.size)
+  min(place * stroke.steps_per_turn(), stroke.steps.size)
 }
 
 // The water that runs during a turn, hot or cold.
@@ -58,7 +58,7 @@ pub fn turns_of(stroke: Stroke) -> List<Turn> {
 
   // Only the end of the line cuts a turn short, and only the last bather may outstay theirs.
   claim every turn in result[..family_size - 1] {
-    turn.to == min(turn.from + stroke.spacing.steps_per_turn, stroke.steps.size)
+    turn.to == min(turn.from + stroke.steps_per_turn(), stroke.steps.size)
   }
 
   claim every turn in result { turn.from < turn.to or turn.from == stroke.steps.size }
@@ -112,7 +112,7 @@ pub fn current_place(stroke: Stroke) -> Size {
   claim turns_of(stroke)[result].from < turns_of(stroke)[result].to
   claim turns_of(stroke)[result].to == stroke.steps.size
 
-  min((stroke.steps.size - 1) / stroke.spacing.steps_per_turn, family_size - 1)
+  min((stroke.steps.size - 1) / stroke.steps_per_turn(), family_size - 1)
 }
 
 // How much of a turn's hot water fell at each of its steps, after the rinse.
