@@ -1,5 +1,5 @@
 // The stem that follows the line, for as far as the water was warm.
-import ../rules/growth { Plant }
+import ../rules/growth { Node, Plant }
 import ./brush { Brush, path_through, scatter, side }
 import ./ink { Pen }
 import ./leaves { draw_leaf }
@@ -17,6 +17,16 @@ pub fn draw_stem(pen: Pen, plant: Plant) {
     brush.part(node.at, angle, size, () => draw_leaf(brush, plant.relative))
   }
 
-  path = path_through(living.map(node => node.at)) + path_through([plant.neck, plant.face])
+  path = path_along(living) + stalk_of(plant)
   Brush.dip(pen, plant.chill).tube(path, stem_green, (2.6 + 4.0 * plant.vigor) * plant.scale)
+}
+
+pub fn path_along(nodes: [Node]) -> Text {
+  if nodes.all(node => node.wire_to is none) { return path_through(nodes.map(node => node.at)) }
+  nodes.filter_map(node => node.wire_to.map(to => path_through([node.at, to]))).join("")
+}
+
+// A face that's crowded off a wire gets no stalk, which might cross a gap.
+pub fn stalk_of(plant: Plant) -> Text {
+  if plant.trellis is none { path_through([plant.neck, plant.face]) } else { "" }
 }

@@ -3,7 +3,7 @@
 import math { pi, tau }
 import ./family { Relative, family_size }
 import ./point { Point }
-import ./stroke { Stroke, bed_height, bed_width, stride }
+import ./stroke { Step, Stroke, Trellis, bed_height, bed_width, stride }
 import ./tank { Pints, full_tank }
 import ./turns {
   Condition, Turn, condition_after, current_place, pints_used, rinse, turns_of, warmth_by_step,
@@ -21,7 +21,8 @@ const soak_distance = 8
 const tepid_pints = 24
 
 // Vigor and chill run from 0 to 1. A whole tank gives a vigor of 1, and an empty one a chill of 1.
-pub data Node { at: Point, heading: F64, vigor: F64, chill: F64 }
+// On a trellis, a node's own length of stem runs to `wire_to`, and isn't joined to the next node.
+pub data Node { at: Point, heading: F64, vigor: F64, chill: F64, wire_to: Point? = none }
 
 pub fn Node.is_frozen(self) -> Bool { @chill == 1.0 }
 
@@ -37,6 +38,7 @@ pub data Plant {
   scale: F64,
   // Plants differ in their details by where the stroke began.
   seed: Int,
+  trellis: Trellis?,
 }
 
 pub fn Plant.bloom_radius(self) -> F64 { (29.0 + 86.0 * @vigor) * @scale }
@@ -54,6 +56,9 @@ pub fn grow(stroke: Stroke) -> List<Plant> {
 
   claim every i, plant in result { is_frozen_where_cold(plant.stem, taken[i]) }
   claim every i, plant in result { is_joined_where_warm(plant, taken[i]) }
+
+  // On a trellis, each stem is just the wire of its own turn, so none crosses a gap.
+  claim every i, plant in result { keeps_to_wire(plant, stroke, taken[i]) }
 
   // Warmth never comes back: behind someone who's frozen, everyone is.
   claim every i in 1..family_size {
@@ -98,6 +103,18 @@ spec fn is_joined_where_warm(plant: Plant, turn: Turn) -> Bool {
     or any node in plant.stem { identical(node.at, plant.neck) and not node.is_frozen() }
 }
 
+spec fn keeps_to_wire(plant: Plant, stroke: Stroke, turn: Turn) -> Bool {
+  plant.trellis == stroke.trellis
+    and (stroke.trellis is none
+      or turn.from >= turn.to
+      or every i, node in plant.stem { lies_along(node, stroke.steps[turn.from + i]) })
+}
+
+spec fn lies_along(node: Node, step: Step) -> Bool {
+  identical(node.at, Point(F64(step.x), F64(step.y)))
+    and identical(node.wire_to, step.wire_to.map(to => Point(F64(to.x), F64(to.y))))
+}
+
 spec fn has_room(face: Point, others: [Plant], scale: F64) -> Bool {
   room = face_room * scale
   room <= face.x <= F64(bed_width) - room
@@ -109,7 +126,7 @@ fn grow_one(stroke: Stroke, turn: Turn, hot: Int, ahead: [Plant]) -> Plant {
   proved require (hot <= 0) == (turn.pints == 0) and turn.cold_from <= turn.to
   claim result.relative == turn.bather and result.stem.size > 0
   claim is_as_warm_as(result, turn, hot) and is_frozen_where_cold(result.stem, turn)
-  claim is_joined_where_warm(result, turn)
+  claim is_joined_where_warm(result, turn) and keeps_to_wire(result, stroke, turn)
   claim result.scale == stroke.spacing.plant_scale
   claim has_room(result.face, ahead, stroke.spacing.plant_scale)
 
@@ -135,6 +152,7 @@ fn grow_one(stroke: Stroke, turn: Turn, hot: Int, ahead: [Plant]) -> Plant {
     chill,
     scale,
     seed: stroke.steps[0].x + 3 * stroke.steps[0].y + 17 * ahead.size,
+    trellis: stroke.trellis,
   }
 }
 
@@ -149,8 +167,14 @@ pub fn chill_at(hot: Int) -> F64 {
 }
 
 // A step's place, averaged with its neighbors' to take out the shake of the hand. The ends of the
-// line stand in for any steps beyond them.
+// line stand in for any steps beyond them. A wire doesn't shake, and its neighbors may be across a
+// gap.
 pub fn position(stroke: Stroke, index: Int) -> Point {
+  if stroke.trellis is not none {
+    on_wire = stroke.steps[index.clamp(0, stroke.steps.size - 1)]
+    return Point(F64(on_wire.x), F64(on_wire.y))
+  }
+
   var total = Point {}
   for near in index - 1..=index + 1 {
     step = stroke.steps[near.clamp(0, stroke.steps.size - 1)]
@@ -162,13 +186,24 @@ pub fn position(stroke: Stroke, index: Int) -> Point {
 
 // A line that has gone nowhere grows upward.
 fn heading_at(stroke: Stroke, index: Int) -> F64 {
-  travel = position(stroke, index + 2) - position(stroke, index - 2)
+  travel = if wire_end(stroke.steps[index]) is some(end) {
+    end - position(stroke, index)
+  } else {
+    position(stroke, index + 2) - position(stroke, index - 2)
+  }
+
   if travel.length() == 0.0 { -pi / 2.0 } else { travel.angle() }
 }
+
+fn wire_end(step: Step) -> Point? { step.wire_to.map(to => Point(F64(to.x), F64(to.y))) }
 
 fn stem_on_line(stroke: Stroke, turn: Turn, warmth: [Pints], hot: Int) -> List<Node> {
   claim result.size == warmth.size
   claim every i, node in result { identical(node.at, position(stroke, turn.from + i)) }
+  claim every i, node in result {
+    identical(node.wire_to, wire_end(stroke.steps[turn.from + i]))
+  }
+
   claim every i, node in result { node.is_frozen() == (turn.from + i >= turn.cold_from) }
 
   var stem = List<Node>(), left = hot - rinse
@@ -178,7 +213,8 @@ fn stem_on_line(stroke: Stroke, turn: Turn, warmth: [Pints], hot: Int) -> List<N
 
     // A rinse that takes the last pint still keeps the frost off the step that it falls on.
     chill = if step < turn.cold_from { chill_at(max(left, 1)) } else { 1.0 }
-    stem.push(Node { at, heading, vigor: vigor_from(soaked_up(warmth, i)), chill })
+    wire_to = wire_end(stroke.steps[step])
+    stem.push(Node { at, heading, vigor: vigor_from(soaked_up(warmth, i)), chill, wire_to })
     left -= pints
   }
 

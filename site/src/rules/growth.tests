@@ -1,5 +1,6 @@
 import ./family { usual_queue }
-import ./samples { Doodle, border_with_pauses, close_calls, line_through, steady_zigzag }
+import ./figures { Placing, put_up, ring }
+import ./samples { Doodle, border_with_pauses, close_calls, line_through, steady_zigzag, watered }
 import ./stroke { Spacing }
 
 test "lingering makes a huge bloom just there, and frozen twigs of everyone behind" {
@@ -143,4 +144,13 @@ test "leaves and blooms grow where the hot water fell, and going on only adds tw
 
 test "leaves and blooms grow where the last few pints fell" {
   for stroke in close_calls(each(Spacing.all)) { expect_growth_where_it_was_hot(stroke) }
+}
+
+test "a tapped ring has its faces evenly round it, at any size and spacing" {
+  (size, radius) = each((0, 60.0), (100, 274.0))
+  plants = grow(watered(put_up(ring(), Placing { size }), [], spacing: each(Spacing.all)))
+  for place, plant in plants {
+    middle_of_turn = Point(410.0, 310.0) + Point.polar(tau * (F64(place) - 1.0) / 6.0, radius)
+    expect plant.relative == usual_queue[place] and (plant.face - middle_of_turn).length() < 4.0
+  }
 }

@@ -3,6 +3,8 @@ import ./family { Queue, usual_queue }
 import ./packet { Packet }
 import ./point { Point }
 import ./stroke { BedX, BedY, Spacing, Stroke }
+import ./watering { Watering }
+import ./wire { Wire }
 
 // A straight border, with a pause for this many pints in the middle of each turn. The line ends at
 // the last pause.
@@ -95,4 +97,17 @@ pub fn queue_from(sent_to_back: Int) -> Queue {
 
 pub fn packet_of(strokes: [Stroke]) -> Packet {
   Packet { strokes: strokes.map(stroke => Frozen.of(stroke)) }
+}
+
+// Pauses for so many pints in the middle of each turn, and finishes after the last pause.
+pub fn watered(wire: Wire, pauses: [Int], spacing: Spacing = :border) -> Stroke {
+  turn = wire.step_length * F64(wire.trellis.steps_per_turn)
+  var watering = Watering(wire, usual_queue, spacing)
+  watering.press(Point {})
+  for place, pints in pauses {
+    watering.go_forward(if place == 0 { turn / 2.0 } else { turn })
+    watering.run_water(pints)
+  }
+
+  watering.finished()
 }
