@@ -18,7 +18,7 @@
 .bathroom {
   display: grid;
   grid-template-columns: 16.5rem minmax(0, max(30rem, (100dvh - 1.5rem) * 900 / 1050)) 16.5rem;
-  align-items: center;
+  align-items: start;
   gap: 1.25rem;
   place-content: center;
   min-height: 100dvh;
@@ -60,6 +60,9 @@
 
 .shelf { display: flex; flex-direction: column; gap: 1rem }
 
+.choices { display: flex; gap: 0.35rem }
+.choices button { flex: 1; padding-inline: 0.3rem }
+
 .label > button,
 .choices > button {
   border: 1px solid #8c7648;
@@ -74,11 +77,15 @@
   &[aria-busy="true"] { background: none; color: var(--red); opacity: 1 }
 }
 
+/* In a low window the labels scroll, and the packet stays in view. */
+@media (width >= 64rem) {
+  .bathroom .packet { position: sticky; top: 0.75rem }
+}
+
 /* With no room at the sides, the labels go below the packet, in the order they're reached for. */
 @media (width < 64rem) {
   .bathroom {
     grid-template-columns: repeat(2, minmax(0, 20rem));
-    align-items: start;
     gap: 0.75rem;
     padding: 0.5rem;
   }

@@ -1,4 +1,4 @@
-// The packet is three stacked canvases, so that a stroke in progress needn't repaint what's under
+// The packet is a stack of canvases, so that a stroke in progress needn't repaint what's under
 // it.
 import browser
 import ./album
@@ -8,6 +8,8 @@ import ./plants_layer { PlantsLayer }
 import ./shower
 import ./specimen_layer { SpecimenLayer }
 import ./spray_layer { SprayLayer }
+import ./trellis
+import ./wire_layer { WireLayer }
 
 // How many of the screen's own pixels the packet spans, so that its lines are sharp.
 var pixel_width = 0
@@ -16,7 +18,8 @@ pub view Layers() {
   <div class="layers" on.mount={watch_width(element)}>
     if @pixel_width > 0 {
       <PaperLayer width={@pixel_width}/>
-      if album.packet.strokes.is_empty() and not shower.is_on {
+      if trellis.wire is some(wire) { <WireLayer width={@pixel_width} wire={wire}/> }
+      if album.packet.strokes.is_empty() and not shower.is_on and not trellis.is_chosen {
         <SpecimenLayer width={@pixel_width}/>
       }
       <PlantsLayer width={@pixel_width}/>

@@ -7,6 +7,7 @@ import ./rules/specimen { specimen_after, specimen_pints }
 import ./rules/stroke { Stroke }
 import ./rules/turns { current_place }
 import ./settings
+import ./trellis
 
 // At this rate a tank lasts for about four and a half seconds.
 const milliseconds_per_pint = 20.0
@@ -18,9 +19,13 @@ var running: Stroke? = none
 var holder: Hand? = none
 pub live is_on = @holder is not none
 
-// The shower draws the specimen until someone first takes it, or strokes come from anywhere else.
+// The shower draws the specimen until someone first takes it or chooses a trellis, or strokes come
+// from anywhere else.
 var has_been_taken = false
-pub live has_been_used = @has_been_taken or album.can_undo or album.can_redo
+
+pub live has_been_used =
+  @has_been_taken or trellis.has_been_chosen or album.can_undo or album.can_redo
+
 var demonstration: Stroke? = none
 
 // Nothing but someone's own stroke is ever shown over their picture.

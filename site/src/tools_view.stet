@@ -4,6 +4,8 @@ import ./commands { Command }
 import ./picture_file
 import ./rules/stroke { Spacing }
 import ./settings
+import ./trellis
+import ./trellis_view { TrellisView }
 
 pub view ToolsView() {
   <section class="label" aria-label="Spacing">
@@ -15,8 +17,15 @@ pub view ToolsView() {
         </button>
       }
     </div>
-    <p class="hint">{describe(settings.spacing)}</p>
+    <p class="hint">
+      if trellis.is_chosen {
+        "This sets the size of the plants."
+      } else {
+        {describe(settings.spacing)}
+      }
+    </p>
   </section>
+  <TrellisView/>
   <section class="label" aria-label="The packet">
     <h2>"The Packet"</h2>
     <div class="choices">

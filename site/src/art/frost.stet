@@ -35,8 +35,13 @@ fn draw_joints(pen: Pen, plant: Plant, joints: [Node], from: Size) {
     brush.part(joint.at, joint.heading + side(i) * pi / 3.0, size, () => draw_twig(brush))
   }
 
-  branch =
-    path_along(if plant.trellis is none { joints[from..] } else { frozen_nodes(plant)[nodes_per_joint * from..] })
+  branch = path_along(
+    if plant.trellis is none {
+      joints[from..]
+    } else {
+      frozen_nodes(plant)[nodes_per_joint * from..]
+    }
+  )
   brush.tube(branch, bark, 3.4 * plant.scale)
   brush.line(branch, ice, 0.9 * plant.scale)
 }
@@ -45,7 +50,10 @@ fn frozen_nodes(plant: Plant) -> List<Node> { plant.stem.filter(node => node.is_
 
 // A frozen stem has twigs at every third node. It bends only there, unless it has a wire to follow.
 fn joints_of(plant: Plant) -> List<Node> {
-  if plant.trellis is not none { return frozen_nodes(plant).chunks(nodes_per_joint).map(nodes => nodes[0]) }
+  if plant.trellis is not none {
+    return frozen_nodes(plant).chunks(nodes_per_joint).map(nodes => nodes[0])
+  }
+
   first_frozen = plant.stem.find_where(node => node.is_frozen()) else return []
   stem = plant.stem[max(first_frozen - 1, 0)..]
   stem.chunks(nodes_per_joint).map(nodes => nodes[0]) + stem[stem.size - 1..]

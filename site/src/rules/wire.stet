@@ -8,6 +8,7 @@ pub type Bend = List<Point>
 
 // The steps are dry, and there are as many for each relative.
 pub type Wire {
+  pub readonly bends: List<Bend>,
   pub readonly steps: Line,
   pub readonly trellis: Trellis,
   pub readonly step_length: F64,
@@ -29,7 +30,7 @@ pub fn Wire.new(bends: [Bend]) -> Wire {
   }
 
   if steps.size != family_size * sixth { panic("the last bend ends at the whole length") }
-  Wire { steps, trellis: Trellis { steps_per_turn: sixth }, step_length }
+  Wire { bends, steps, trellis: Trellis { steps_per_turn: sixth }, step_length }
 }
 
 // Where the turn at this place in the queue begins.

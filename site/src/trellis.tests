@@ -1,0 +1,64 @@
+// Putting up a trellis.
+import test_tabs { BrowserTab, css, open_tab, wait }
+import ./hands { color_in_bed, is_painted, open_packet, sow_border }
+import ./picture_file { saved_picture }
+
+with test_tabs
+
+fn shape_shown(tab: BrowserTab) -> List<Text> {
+  tab.texts(css("[aria-label=Trellis] [aria-pressed=true]"))
+}
+
+fn has_wire_at(tab: BrowserTab, x: F64, y: F64) -> Bool { is_painted(tab, x, y, layer: "#wire") }
+
+test "the sliders size and place the wire, which is marked where each turn begins" {
+  tab = open_packet()
+  expect shape_shown(tab) == ["None"] and tab.count(css("#wire")) == 0
+  tab.click("Frame")
+  tab.type("Size", "100")
+  expect has_wire_at(tab, 100.0, 36.0) and has_wire_at(tab, 784.0, 300.0)
+  expect not has_wire_at(tab, 100.0, 43.0) and not has_wire_at(tab, 400.0, 300.0)
+  for (x, y) in [
+    (43.0, 43.0), (468.0, 43.0), (777.0, 152.0), (777.0, 577.0), (352.0, 577.0), (43.0, 468.0),
+  ] {
+    expect has_wire_at(tab, x, y)
+  }
+
+  tab.click("Ring")
+  for (slider, percent) in [("Size", "0"), ("Across", "100"), ("Down", "0")] {
+    tab.type(slider, percent)
+  }
+
+  expect has_wire_at(tab, 784.0, 96.0) and not has_wire_at(tab, 784.0, 300.0)
+}
+
+test "a trellis replaces the demonstration, which doesn't start again" {
+  tab = open_tab("/")
+  tab.set_frame_rate(2)
+  wait(1s)
+  expect is_painted(tab, 205.0, 365.0, layer: "#spray") and tab.is_visible("Press and draw")
+  tab.click("Ring")
+  expect not is_painted(tab, 205.0, 365.0, layer: "#spray") and tab.count(css("#specimen")) == 0
+  expect tab.texts(css(".reading p > *")) == ["240 pints", "Hot. The bathroom is free."]
+  tab.click("None")
+  wait(1s)
+  expect tab.count(css("#wire")) == 0 and tab.is_visible("Press and draw")
+  expect tab.count(css(".bathing")) == 0
+}
+
+test "the wire is behind the plants, outlasts every command but not a visit, and isn't saved" {
+  set_time_limit(2m)
+  tab = open_packet()
+  sow_border(tab, 300.0)
+  without_wire = saved_picture(tab)
+  tab.click("Frame")
+  tab.type("Size", "100")
+  expect tab.count(css("#wire ~ #plants")) == 1 and saved_picture(tab) == without_wire
+  for button in ["Undo", "Redo", "Dig it all up", "Undo"] {
+    tab.click(button)
+    expect shape_shown(tab) == ["Frame"] and has_wire_at(tab, 100.0, 36.0)
+  }
+
+  tab.reload()
+  expect shape_shown(tab) == ["None"] and tab.count(css("#wire")) == 0
+}

@@ -1,0 +1,60 @@
+// The panel that puts up a trellis.
+import ./rules/figures { Percent, Placing }
+import ./shower
+import ./trellis { Shape }
+
+pub view TrellisView() {
+  <section class="label" aria-label="Trellis">
+    <h2>"Trellis"</h2>
+    <div class="choices">
+      for shape in Shape.all {
+        <button
+          aria-pressed={trellis.shape == shape}
+          disabled={shower.is_on}
+          on.click={trellis.choose(shape)}
+        >
+          {shape.label}
+        </button>
+      }
+    </div>
+    if trellis.is_chosen {
+      <Sliders placing={trellis.placing}/>
+    } else {
+      <p class="hint">"Put up a wire, and water along it."</p>
+    }
+  </section>
+}
+
+view Sliders(placing: Placing) {
+  <div>
+    <Slider
+      name="Size"
+      percent={placing.size}
+      on.slide={trellis.place(Placing { ..placing, size: value })}
+    />
+    <Slider
+      name="Across"
+      percent={placing.across}
+      on.slide={trellis.place(Placing { ..placing, across: value })}
+    />
+    <Slider
+      name="Down"
+      percent={placing.down}
+      on.slide={trellis.place(Placing { ..placing, down: value })}
+    />
+  </div>
+}
+
+view Slider(name: Str, percent: Percent, on.slide: Percent) {
+  <label>
+    {name}
+    <input
+      type="range"
+      min="0"
+      max="100"
+      disabled={shower.is_on}
+      value={percent}
+      on.input={on.slide(value)}
+    />
+  </label>
+}
