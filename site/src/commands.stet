@@ -4,7 +4,7 @@ import ./album
 import ./picture_file
 import ./shower
 
-pub type Command = undo | redo | clear | save | abandon
+pub type Command = undo | redo | clear | save | abandon | finish
 
 const keys: List<shortcuts.Command<Command>> = [
   shortcuts.Command { id: :undo, label: "Undo", keys: "mod+z" },
@@ -24,25 +24,29 @@ pub fn press(event: KeyEvent) {
 
 pub fn can_run(command: Command) -> Bool {
   match command {
-    :undo => album.can_undo or shower.is_on
-    :redo => album.can_redo and not shower.is_on
+    :undo => album.can_undo or shower.is_under_way
+    :redo => album.can_redo and not shower.is_under_way
     :clear => has_finished_picture()
     :save => has_finished_picture() and not picture_file.save.running
-    :abandon => shower.is_on
+    :abandon => shower.is_under_way
+    :finish => shower.is_on_trellis
   }
 }
 
-fn has_finished_picture() -> Bool { not album.packet.strokes.is_empty() and not shower.is_on }
+fn has_finished_picture() -> Bool {
+  not album.packet.strokes.is_empty() and not shower.is_under_way
+}
 
 pub fn run(command: Command) {
   // A stroke in progress is the latest change, so it's all that Undo takes back.
-  was_drawing = shower.is_on
-  shower.abandon()
+  was_drawing = shower.is_under_way
+  if command != :finish { shower.abandon() }
   match command {
     :undo => if not was_drawing { album.undo() }
     :redo => album.redo()
     :clear => album.clear()
     :save => picture_file.save(album.packet)
     :abandon => {}
+    :finish => shower.finish()
   }
 }

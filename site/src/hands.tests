@@ -46,6 +46,21 @@ pub fn hold_still(tab: BrowserTab, time: Duration, x: F64 = 400.0) {
 // A tap, which uses 24 pints.
 pub fn sow_posy(tab: BrowserTab) { hold_still(tab, 0s) }
 
+pub fn open_with_trellis(shape: Str, size: Int = 100) -> BrowserTab {
+  tab = open_packet()
+  tab.click(shape)
+  tab.type("Size", "{size}")
+  tab
+}
+
+// Moves a pointer that's at (400, 300) to and fro, this far in all, and leaves it there.
+pub fn go_forward(tab: BrowserTab, distance: F64) {
+  for _ in 0..4 {
+    move_to(tab, 400.0 + distance / 8.0, 300.0)
+    move_to(tab, 400.0, 300.0)
+  }
+}
+
 // The page takes up these strokes as if another tab had drawn them.
 pub fn put_in_packet(tab: BrowserTab, strokes: [Stroke]) {
   tab.store(:unsent, "packet", json.encode(packet_of(strokes)))
@@ -72,6 +87,10 @@ pub fn queue_shown(tab: BrowserTab) -> Text { tab.texts(css(".bather strong")).j
 pub fn advice_shown(tab: BrowserTab) -> List<Text> { tab.texts(css(".directions :is(p, li)")) }
 
 pub fn tally_shown(tab: BrowserTab) -> Text { tab.texts(css(".directions .hint")).join("") }
+
+pub fn tank_shown(tab: BrowserTab) -> List<Text> { tab.texts(css(".reading p > *")) }
+
+pub fn shares_shown(tab: BrowserTab) -> Text { tab.texts(css(".share b")).join(" ") }
 
 // Samples of the finished plants, across the middle of the bed.
 pub fn picture_shown(tab: BrowserTab) -> List<TestColor> {

@@ -41,7 +41,7 @@ view Bed() {
     on.pointerdown={if event.button == 0 { shower.turn_on(:pointer(event.id), in_bed(event)) }}
     on.pointermove={shower.move(:pointer(event.id), in_bed(event))}
     on.pointerup={shower.turn_off(:pointer(event.id))}
-    on.pointercancel={shower.turn_off(:pointer(event.id))}
+    on.pointercancel={shower.interrupt(:pointer(event.id))}
     on.pointerleave={shower.hang_up()}
     on.contextmenu={event.prevent_default()}
     on.keydown={steering.press(event)}

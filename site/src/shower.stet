@@ -6,6 +6,7 @@ import ./rules/scene { Scene, scene_at }
 import ./rules/specimen { specimen_after, specimen_pints }
 import ./rules/stroke { Stroke }
 import ./rules/turns { current_place }
+import ./rules/watering { Watering }
 import ./settings
 import ./trellis
 
@@ -15,9 +16,14 @@ const milliseconds_per_pint = 20.0
 // Only the hand that turned the shower on can move it or turn it off.
 pub type Hand = pointer(id: Int) | keyboard
 
+// A freehand stroke is `running`. One on a trellis is a `watering`, which waits while it's let go.
 var running: Stroke? = none
+var watering: Watering? = none
 var holder: Hand? = none
 pub live is_on = @holder is not none
+pub live is_on_trellis = @watering is not none
+pub live is_waiting = @is_on_trellis and not @is_on
+pub live is_under_way = @is_on or @is_waiting
 
 // The shower draws the specimen until someone first takes it or chooses a trellis, or strokes come
 // from anywhere else.
@@ -29,7 +35,10 @@ pub live has_been_used =
 var demonstration: Stroke? = none
 
 // Nothing but someone's own stroke is ever shown over their picture.
-tested claim album.packet.strokes.is_empty() or @scene is none or @is_on or @rinsing is not none
+tested claim album.packet.strokes.is_empty()
+  or @scene is none
+  or @is_under_way
+  or @rinsing is not none
 
 // Where the shower head is, if it's over the bed.
 pub var aim: Point? = none
@@ -46,7 +55,7 @@ pub live scene: Scene? = current_scene()
 pub live settled: List<Frozen<Stroke>> = without_rinsing(album.packet.strokes)
 
 fn current_scene() -> Scene? {
-  moving = if @has_been_used { @running } else { @demonstration }
+  moving = if @has_been_used { @watering?.stroke else @running } else { @demonstration }
   if moving is some(stroke) { return scene_at(stroke, current_place(stroke)) }
   @rinsing.map(it => scene_at(it.stroke, it.place))
 }
@@ -58,27 +67,41 @@ fn without_rinsing(strokes: [Frozen<Stroke>]) -> List<Frozen<Stroke>> {
 
 pub fn turn_on(hand: Hand, at: Point) {
   if @is_on { return }
+  if not trellis.is_chosen {
+    @running = Stroke.begin(settings.queue, settings.spacing, at.x, at.y)
+  } else if not @is_waiting {
+    @watering = Watering(trellis.wire else return, settings.queue, settings.spacing)
+  }
+
+  if edit @watering is some(it) { it.press(at) }
   stop_rinsing()
   @has_been_taken = true
   @holder = hand
-  @running = Stroke.begin(settings.queue, settings.spacing, at.x, at.y)
 }
 
 pub fn move(hand: Hand, to: Point) {
   if @is_on and @holder != hand { return }
   @aim = to
   if edit @running is some(stroke) { stroke.move_to(to.x, to.y) }
+  if edit @watering is some(it) { it.move_hand(to) }
   if @running?.is_out_of_hose() == true { finish() }
 }
 
 pub fn hang_up() { @aim = none }
 
 pub fn turn_off(hand: Hand) {
-  if @holder == hand { finish() }
+  if @holder == hand and @watering?.is_at_end() == true { finish() } else { interrupt(hand) }
 }
 
-fn finish() {
-  stroke = copy @running else return
+// The hand has lost its hold, which ends a freehand stroke. One on a trellis waits.
+pub fn interrupt(hand: Hand) {
+  if @holder != hand { return }
+  @holder = none
+  if edit @watering is some(it) { it.lift() } else { finish() }
+}
+
+pub fn finish() {
+  stroke = @watering?.finished() else copy @running else return
   abandon()
   album.sow(stroke)
   rinse_the_rest(stroke)
@@ -103,6 +126,7 @@ fn stop_rinsing() {
 pub fn abandon() {
   stop_rinsing()
   @running = none
+  @watering = none
   @holder = none
 }
 
@@ -115,6 +139,7 @@ task run_water {
   loop {
     due = await pints_by_next_frame(started)
     if edit @running is some(stroke) { stroke.run_water(due - poured) }
+    if edit @watering is some(it) { it.run_water(due - poured) }
     poured = due
   }
 }
@@ -142,6 +167,6 @@ task demonstrate {
 task turn_off_on_leaving {
   loop {
     await Window.wait_for(["blur", "visibilitychange"])
-    finish()
+    if @holder is some(hand) { interrupt(hand) }
   }
 }

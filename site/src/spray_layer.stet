@@ -12,6 +12,7 @@ import ./rules/scene { Scene }
 import ./rules/tank { full_tank }
 import ./settings
 import ./shower
+import ./trellis
 
 // Only the plant that's under the water changes from frame to frame. So each is kept on a canvas of
 // its own, since drawing all six would take too long.
@@ -22,6 +23,7 @@ pub view SprayLayer(width: Int) {
 
   task paint_running {
     run while shower.scene is not none
+    restart on width, shower.is_waiting
 
     var fixture: Fixture? = none
     loop {
@@ -30,16 +32,19 @@ pub view SprayLayer(width: Int) {
       moved = follow(fixture, scene, seconds)
       draw_scene(wiped(document.element("canvas#spray"), width), scene, moved)
       fixture = moved
+
+      // Nothing moves while a stroke waits, which may be for hours.
+      if shower.is_waiting { return }
     }
   }
 
   task paint_idle {
     run while shower.scene is none
-    restart on width, shower.aim, settings.queue
+    restart on width, landing(), settings.queue
 
     await next_draw()
     pen = wiped(document.element("canvas#spray"), width)
-    target = shower.aim else return
+    target = landing() else return
     fixture = Fixture { target, waiting: settings.queue, hot: full_tank, swing: roomy_side(target) }
     ink.placed(pen, at: bed_corner, () => {
       draw_aim(pen, target)
@@ -50,7 +55,7 @@ pub view SprayLayer(width: Int) {
   fn draw_scene(pen: Pen, scene: Scene, fixture: Fixture) {
     draw_under_way(pen, scene, Map.of(scene.plants, plant => (plant.relative, cel_of(plant))))
     ink.placed(pen, at: bed_corner, () => {
-      draw_water(pen, fixture)
+      if shower.is_waiting { draw_aim(pen, fixture.target) } else { draw_water(pen, fixture) }
       draw_fixture(pen, fixture)
     })
   }
@@ -68,6 +73,12 @@ pub view SprayLayer(width: Int) {
   }
 
   <canvas id="spray" aria-hidden="true"></canvas>
+}
+
+// Where the water would land if the shower were turned on, so long as it's over the bed.
+fn landing() -> Point? {
+  aim = try shower.aim
+  if trellis.is_chosen { trellis.wire?.start_of(0) } else { aim }
 }
 
 // The queue trails to the left, except where that would take it off the packet.

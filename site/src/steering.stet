@@ -47,7 +47,7 @@ pub fn release(event: KeyEvent) {
 // Once the bed has lost the focus, it won't hear of any more keys.
 pub fn let_go() {
   @held_arrows = Set<Text>()
-  shower.turn_off(:keyboard)
+  shower.interrupt(:keyboard)
   shower.hang_up()
 }
 

@@ -1,4 +1,5 @@
 // The hot-water tank, and how to use it.
+import ./commands
 import ./rules/tank { full_tank }
 import ./shower
 
@@ -14,9 +15,13 @@ pub view TankView() {
         <span>{occupancy(@hot)}</span>
       </p>
     </div>
-    <p class="hint">
-      "One tank to a stroke. Linger, and one relative blooms while those behind freeze. Hurry, and all six get a sprig."
-    </p>
+    if commands.can_run(:finish) {
+      <button class="primary" on.click={commands.run(:finish)}>"Finish"</button>
+    } else {
+      <p class="hint">
+        "One tank to a stroke. Linger, and one relative blooms while those behind freeze. Hurry, and all six get a sprig."
+      </p>
+    }
   </section>
 }
 

@@ -10,7 +10,7 @@ pub view TrellisView() {
       for shape in Shape.all {
         <button
           aria-pressed={trellis.shape == shape}
-          disabled={shower.is_on}
+          disabled={shower.is_under_way}
           on.click={trellis.choose(shape)}
         >
           {shape.label}
@@ -19,6 +19,9 @@ pub view TrellisView() {
     </div>
     if trellis.is_chosen {
       <Sliders placing={trellis.placing}/>
+      <p class="hint">
+        "Press anywhere in the picture. Move any way to go forward, and hold still to linger. Lift to rest, and press to carry on. Lift at the end, or Finish."
+      </p>
     } else {
       <p class="hint">"Put up a wire, and water along it."</p>
     }
@@ -52,7 +55,7 @@ view Slider(name: Str, percent: Percent, on.slide: Percent) {
       type="range"
       min="0"
       max="100"
-      disabled={shower.is_on}
+      disabled={shower.is_under_way}
       value={percent}
       on.input={on.slide(value)}
     />
