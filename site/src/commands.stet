@@ -1,4 +1,5 @@
 // What the buttons and the shortcuts do, including in the middle of a stroke.
+import browser
 import widgets/shortcuts
 import ./album
 import ./picture_file
@@ -12,11 +13,15 @@ const keys: List<shortcuts.Command<Command>> = [
   shortcuts.Command { id: :redo, label: "Redo", keys: "mod+y" },
   shortcuts.Command { id: :save, label: "Save as a picture", keys: "mod+s" },
   shortcuts.Command { id: :abandon, label: "Abandon the stroke", keys: "escape" },
+  shortcuts.Command { id: :finish, label: "Finish", keys: "enter" },
 ]
 
 var listener = shortcuts.Listener()
 
 pub fn press(event: KeyEvent) {
+  // Enter on a button presses that button, or Undo would finish the stroke that it should abandon.
+  if event.key == "Enter" and document.active_element?.matches("button:enabled") == true { return }
+
   // While a picture is printing, Ctrl+S mustn't fall through to the browser's own Save.
   ours = keys.filter(key => can_run(key.id) or (key.id == :save and picture_file.save.running))
   if @listener.press(event, ours) is some(command) and can_run(command) { run(command) }

@@ -6,6 +6,7 @@ import ./layers { Layers }
 import ./rules/point { Point }
 import ./shower
 import ./steering
+import ./trellis
 
 pub view PacketView() {
   <div class="packet">
@@ -48,7 +49,13 @@ view Bed() {
     on.keyup={steering.release(event)}
     on.blur={steering.let_go()}
   >
-    <p id="keys">"Arrow keys move the shower, and Shift hurries. Space turns it on and off."</p>
+    <p id="keys">
+      if trellis.is_chosen {
+        "Space turns it on and off. Any arrow goes forward, Shift hurries, and Enter finishes."
+      } else {
+        "Arrow keys move the shower, and Shift hurries. Space turns it on and off."
+      }
+    </p>
   </div>
 }
 

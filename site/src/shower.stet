@@ -87,6 +87,10 @@ pub fn move(hand: Hand, to: Point) {
   if @running?.is_out_of_hose() == true { finish() }
 }
 
+pub fn go_forward(hand: Hand, distance: F64) {
+  if @holder == hand and edit @watering is some(it) { it.go_forward(distance) }
+}
+
 pub fn hang_up() { @aim = none }
 
 pub fn turn_off(hand: Hand) {

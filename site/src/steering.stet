@@ -1,5 +1,5 @@
 // Drawing by keyboard. The arrow keys carry the shower, Shift hurries it, and Space turns it on and
-// off.
+// off. On a trellis, any arrow carries it forward.
 import ./art/paper { bed_size }
 import ./rules/point { Point }
 import ./shower
@@ -60,6 +60,11 @@ task steer {
     speed = if @is_hurrying { hurried_distance_per_second } else { distance_per_second }
     distance = speed * (now - last_frame) / 1000.0
     last_frame = now
+    if shower.is_on_trellis {
+      shower.go_forward(:keyboard, distance)
+      continue
+    }
+
     for key in @held_arrows {
       if direction_of(key) is some(direction) { @position += direction * distance }
     }

@@ -1,5 +1,8 @@
 import test_tabs { BrowserTab, becomes_true, css, wait }
-import ./hands { advice_shown, color_in_bed, is_green, open_packet, tally_shown }
+import ./hands {
+  advice_shown, color_in_bed, hold_still, is_green, is_painted, open_packet, open_with_trellis,
+  shares_shown, tally_shown, tank_shown,
+}
 import ./rules/stroke { Spacing }
 
 with test_tabs
@@ -77,6 +80,7 @@ test "at every spacing, the keyboard can hurry through all six turns, or linger 
 
 test "the hint about the keys doesn't cover the picture, in any window" {
   tab = open_packet()
+  tab.click(each("None", "Ring"))
   tab.press_in(css("#bed"), "right")
   for (width, height) in [(340, 700), (844, 390), (800, 1100), (1280, 800), (1920, 1080)] {
     tab.resize(width, height)
@@ -84,4 +88,69 @@ test "the hint about the keys doesn't cover the picture, in any window" {
     expect not hint.overlaps(tab.bounding_box(css("#bed")))
     expect hint.y >= tab.bounding_box(css(".packet")).y
   }
+}
+
+fn hold_key(tab: BrowserTab, key: Str, time: Duration) {
+  tab.key_down(key)
+  wait(time)
+  tab.key_up(key)
+}
+
+test "on a trellis Space rests the shower, the arrows then do nothing, and Enter finishes" {
+  tab = open_packet()
+  tab.press_in("Ring", "enter")
+  while not tab.is_focused(css("#bed")) { tab.press("shift+tab") }
+  tab.press("space")
+  wait(1s)
+  tab.press("space")
+  hold_key(tab, "right", 3s)
+  expect tank_shown(tab) == ["186 pints", "Hot. Grandmother is in."]
+  expect is_painted(tab, 410.0, -15.0, layer: "#spray")  // The shower is still over the ring's top.
+  tab.press("enter")
+  expect tally_shown(tab) == "1 sowing · 74 pints of hot water · 0 cases of frost"
+}
+
+test "any arrow goes forward, for longer than the bed is wide, and Space at the end finishes" {
+  set_time_limit(2m)
+  tab = open_with_trellis("Frame")
+  hold_still(tab, 0s)
+  tab.press("space")
+
+  // At 280 a second, against 432 to a turn.
+  for (arrow, time, bather) in [
+    ("left", 2s, "The Teenager"),
+    ("up", 1500ms, "Mother"),
+    ("right", 1500ms, "Father"),
+    ("down", 1500ms, "Baby"),
+  ] {
+    hold_key(tab, arrow, time)
+    expect tab.texts(css(".bathing strong")) == [bather]
+  }
+
+  hold_key(tab, "left", 4s)
+  tab.press("space")
+  expect tally_shown(tab) == "1 sowing · 240 pints of hot water · 3 cases of frost"
+}
+
+test "Enter finishes while the water runs, but not a freehand stroke" {
+  (shape, tank) = each(("Ring", "240 pints"), ("None", "136 pints"))
+  tab = open_packet()
+  tab.click(shape)
+  tab.press_in(css("#bed"), "space")
+  wait(1s)
+  tab.press("enter")
+  wait(1s)
+  expect tank_shown(tab)[0] == tank
+}
+
+test "moving the focus away makes a trellis wait, and Enter on a button only presses it" {
+  tab = open_with_trellis("Ring")
+  tab.press_in(css("#bed"), "space")
+  wait(1s)
+  tab.press_in("Send the first to the back", "enter")
+  wait(1s)
+  expect tank_shown(tab) == ["186 pints", "Hot. Grandmother is in."]
+  expect tab.texts(css(".bather strong"))[0] == "The Teenager"
+  tab.press_in("Undo", "enter")
+  expect shares_shown(tab) == "" and tab.is_disabled("Redo")
 }
