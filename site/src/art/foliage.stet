@@ -13,7 +13,7 @@ pub fn draw_stem(pen: Pen, plant: Plant) {
     node = living[i]
     brush = Brush.dip(pen, node.chill)
     angle = node.heading + side(i / 2) * (0.8 + 0.5 * scatter(i))
-    size = (24.0 + 7.0 * scatter(i + 1) + 70.0 * node.vigor) * plant.scale
+    size = plant.trimmed((24.0 + 7.0 * scatter(i + 1) + 70.0 * node.vigor) * plant.scale)
     brush.part(node.at, angle, size, () => draw_leaf(brush, plant.relative))
   }
 

@@ -25,7 +25,7 @@ fn draw_joints(pen: Pen, plant: Plant, joints: [Node], from: Size) {
   brush = Brush.dip(pen, 1.0)
   for i in from..joints.size {
     joint = joints[i]
-    size = (22.0 + 14.0 * scatter(i)) * plant.scale
+    size = plant.trimmed((22.0 + 14.0 * scatter(i)) * plant.scale)
     brush.part(
       joint.at,
       pi / 2.0,

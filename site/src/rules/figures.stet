@@ -15,8 +15,9 @@ pub type Percent = Int where 0 <= it <= 100
 // room that it leaves, so nothing can put it outside the bed.
 pub data Placing { size: Percent = 75, across: Percent = 50, down: Percent = 50 }
 
-// A figure lies between the origin and `extent`, and is given at its smallest.
-pub data Figure { bends: List<Bend>, extent: Point }
+// A figure lies between the origin and `extent`, and is given at its smallest. A word has a `gap`
+// between its letters.
+pub data Figure { bends: List<Bend>, extent: Point, gap: F64? = none }
 
 pub fn ring() -> Figure {
   radius = 60.0
@@ -31,11 +32,19 @@ pub fn frame() -> Figure {
   Figure { bends: List.filled_by(4, i => [corners[i], corners[(i + 1) % 4]]), extent }
 }
 
-pub fn put_up(figure: Figure, placing: Placing) -> Wire { Wire(placed(figure, placing)) }
+pub fn put_up(figure: Figure, placing: Placing) -> Wire {
+  // Foliage from either side of a gap doesn't meet.
+  trim_to = figure.gap.map(gap => (0.4 * gap * scale_of(figure, placing)).to_int_clamped())
+  Wire(placed(figure, placing), trim_to: trim_to)
+}
+
+fn scale_of(figure: Figure, placing: Placing) -> F64 {
+  largest = min(room.x / figure.extent.x, room.y / figure.extent.y)
+  1.0 + (largest - 1.0) * fraction(placing.size)
+}
 
 fn placed(figure: Figure, placing: Placing) -> List<Bend> {
-  largest = min(room.x / figure.extent.x, room.y / figure.extent.y)
-  scale = 1.0 + (largest - 1.0) * fraction(placing.size)
+  scale = scale_of(figure, placing)
   spare = room - figure.extent * scale
   corner =
     Point(margin + spare.x * fraction(placing.across), margin + spare.y * fraction(placing.down))

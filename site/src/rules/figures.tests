@@ -57,7 +57,7 @@ fn measured(bends: [Bend]) -> List<(Point, F64)> {
 
 // Each step begins and ends on the figure, within half a step of where an exact share would. So a
 // turn is within a step of a sixth. Rounding to whole units, and measuring, may add one more unit.
-fn expect_even_steps(figure: Figure, placing: Placing) {
+pub fn expect_even_steps(figure: Figure, placing: Placing) {
   (wire, points) = (put_up(figure, placing), measured(placed(figure, placing)))
   share = points[points.size - 1].1 / F64(wire.steps.size)
   expect share <= 6.001 and (wire.step_length - share).abs() < 0.001

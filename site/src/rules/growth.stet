@@ -43,6 +43,13 @@ pub data Plant {
 
 pub fn Plant.bloom_radius(self) -> F64 { (29.0 + 86.0 * @vigor) * @scale }
 
+pub fn Plant.trim_to(self) -> Int? { @trellis?.trim_to }
+
+// The length of a leaf or a twig that would grow this long if it were left alone.
+pub fn Plant.trimmed(self, length: F64) -> F64 {
+  if @trim_to() is some(limit) { min(length, F64(limit)) } else { length }
+}
+
 pub fn grow(stroke: Stroke) -> List<Plant> {
   // Everyone comes up, in the queue's order.
   claim result.size == family_size

@@ -37,7 +37,8 @@ pub type Line = List<Step> where 1 <= it.size <= max_steps
 pub type Sixth = Int where 1 <= it <= max_steps / family_size
 
 // What a stroke keeps of the trellis that it was grown on, apart from the wire that's in its steps.
-pub data Trellis is Json { steps_per_turn: Sixth }
+// So that a word can be read, its leaves and twigs are no longer than `trim_to`.
+pub data Trellis is Json { steps_per_turn: Sixth, trim_to: Int? = none }
 
 pub data Stroke is Json { queue: Queue, spacing: Spacing, steps: Line, trellis: Trellis? = none }
 

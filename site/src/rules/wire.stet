@@ -17,7 +17,7 @@ pub type Wire {
   claim every step in @steps { step.water == 0 and step.wire_to is not none }
 
 // A gap between two bends has no length, and gets no step.
-pub fn Wire.new(bends: [Bend]) -> Wire {
+pub fn Wire.new(bends: [Bend], trim_to: Int? = none) -> Wire {
   length = bends.sum(bend => length_of(bend))
   sixth = Sixth((length / stride / F64(family_size)).ceil().to_int_clamped())
   step_length = length / F64(family_size * sixth)
@@ -30,7 +30,7 @@ pub fn Wire.new(bends: [Bend]) -> Wire {
   }
 
   if steps.size != family_size * sixth { panic("the last bend ends at the whole length") }
-  Wire { bends, steps, trellis: Trellis { steps_per_turn: sixth }, step_length }
+  Wire { bends, steps, trellis: Trellis { steps_per_turn: sixth, trim_to }, step_length }
 }
 
 // Where the turn at this place in the queue begins.
