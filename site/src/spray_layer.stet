@@ -55,7 +55,7 @@ pub view SprayLayer(width: Int) {
   fn draw_scene(pen: Pen, scene: Scene, fixture: Fixture) {
     draw_under_way(pen, scene, Map.of(scene.plants, plant => (plant.relative, cel_of(plant))))
     ink.placed(pen, at: bed_corner, () => {
-      if shower.is_waiting { draw_aim(pen, fixture.target) } else { draw_water(pen, fixture) }
+      if not shower.is_waiting { draw_water(pen, fixture) }
       draw_fixture(pen, fixture)
     })
   }

@@ -1,5 +1,6 @@
 // The panel that puts up a trellis.
 import ./rules/figures { Percent, Placing }
+import ./rules/word { Reading }
 import ./shower
 import ./trellis { Shape }
 
@@ -17,6 +18,7 @@ pub view TrellisView() {
         </button>
       }
     </div>
+    if trellis.shape == :word { <WordBox/> }
     if trellis.is_chosen {
       <Sliders placing={trellis.placing}/>
       <p class="hint">
@@ -26,6 +28,28 @@ pub view TrellisView() {
       <p class="hint">"Put up a wire, and water along it."</p>
     }
   </section>
+}
+
+view WordBox() {
+  <div>
+    <input
+      aria-label="Your word"
+      aria-describedby="complaint"
+      aria-invalid={trellis.reading == :unfit}
+      autocomplete="off"
+      spellcheck="false"
+      disabled={shower.is_under_way}
+      value={trellis.typed}
+      on.input={trellis.spell(value)}
+    />
+    <p id="complaint" class="hint" role="status">{complaint(trellis.reading)}</p>
+  </div>
+}
+
+table complaint(reading: Reading) -> Str {
+  :word(_) => ""
+  :blank   => "Type a word."
+  :unfit   => "Up to eight letters, digits or spaces."
 }
 
 view Sliders(placing: Placing) {
@@ -50,7 +74,7 @@ view Sliders(placing: Placing) {
 
 view Slider(name: Str, percent: Percent, on.slide: Percent) {
   <label>
-    {name}
+    <span>{name}</span>
     <input
       type="range"
       min="0"

@@ -17,12 +17,15 @@ pub fn draw_flower(brush: Brush, relative: Relative) {
   }
 }
 
-// The great bloom that has the face in the middle of it.
-pub fn draw_bloom(brush: Brush, relative: Relative) {
+// The leaves that stick out from behind a bloom.
+pub fn draw_collar(brush: Brush, relative: Relative) {
   brush.whorl(9, 100.0, twist: 0.2, () => {
     brush.part(Point(58.0, 0.0), 0.2, 76.0, () => draw_leaf(brush, relative))
   })
+}
 
+// The great bloom that has the face in the middle of it.
+pub fn draw_bloom(brush: Brush, relative: Relative) {
   match relative {
     :grandmother | :teenager | :mother | :uncle => draw_flower(brush, relative)
     :father => for angle in [-2.1, 2.1, -1.4, 1.4, -0.7, 0.7, 0.0] {

@@ -5,7 +5,7 @@ import ../rules/family { Relative, family_size }
 import ../rules/growth { Plant, grow }
 import ../rules/scene { Scene }
 import ../rules/stroke { Stroke }
-import ./blooms { draw_bloom }
+import ./blooms { draw_bloom, draw_collar }
 import ./brush { Brush }
 import ./cel { overlay }
 import ./faces { draw_body, draw_face }
@@ -82,6 +82,10 @@ pub fn draw_plant(pen: Pen, plant: Plant) {
   if plant.condition == :frozen { return draw_frozen_bloom(pen, plant) }
 
   brush = Brush.dip(pen, plant.chill)
-  brush.part(plant.face, -pi / 2.0, plant.bloom_radius(), () => draw_bloom(brush, plant.relative))
+  brush.part(plant.face, -pi / 2.0, plant.bloom_radius(), () => {
+    if plant.trim_to() is none { draw_collar(brush, plant.relative) }
+    draw_bloom(brush, plant.relative)
+  })
+
   if plant.condition == :steaming { draw_steam(pen, plant) }
 }

@@ -2,12 +2,15 @@
 import math { pi, tau }
 import ./point { Point }
 import ./stroke { bed_height, bed_width }
-import ./wire { Bend, Wire }
+import ./wire { Bend, Wire, length_of }
 
 // A face of any size fits between the wire and the edge of the bed.
 const margin = 36.0
 
 const room = Point(F64(bed_width) - 2.0 * margin, F64(bed_height) - 2.0 * margin)
+
+// Any less, and the six would be crowded off it.
+const shortest_wire = 360.0
 
 pub type Percent = Int where 0 <= it <= 100
 
@@ -15,7 +18,7 @@ pub type Percent = Int where 0 <= it <= 100
 // room that it leaves, so nothing can put it outside the bed.
 pub data Placing { size: Percent = 75, across: Percent = 50, down: Percent = 50 }
 
-// A figure lies between the origin and `extent`, and is given at its smallest. A word has a `gap`
+// A figure lies between the origin and `extent`, and is never made smaller. A word has a `gap`
 // between its letters.
 pub data Figure { bends: List<Bend>, extent: Point, gap: F64? = none }
 
@@ -40,7 +43,8 @@ pub fn put_up(figure: Figure, placing: Placing) -> Wire {
 
 fn scale_of(figure: Figure, placing: Placing) -> F64 {
   largest = min(room.x / figure.extent.x, room.y / figure.extent.y)
-  1.0 + (largest - 1.0) * fraction(placing.size)
+  smallest = max(shortest_wire / figure.bends.sum(bend => length_of(bend)), 1.0)
+  smallest + (largest - smallest) * fraction(placing.size)
 }
 
 fn placed(figure: Figure, placing: Placing) -> List<Bend> {

@@ -36,13 +36,14 @@ test "the sliders move the smallest ring from one corner to the other" {
   expect put_up(ring(), Placing { size: 0, across: 0, down: 100 }).start_of(3) == Point(96.0, 584.0)
 }
 
-// The figure's own points, a unit or less apart, each with its distance along the wire.
+// The figure's own points, each with its distance along the wire. They are at most half a unit
+// apart, so a spot that was rounded to whole units is still within a unit of one.
 fn measured(bends: [Bend]) -> List<(Point, F64)> {
   var points = List<(Point, F64)>(), along = 0.0
   for bend in bends {
     for i in 1..bend.size {
       span = bend[i] - bend[i - 1]
-      count = span.length().ceil().to_int_clamped()
+      count = (2.0 * span.length()).ceil().to_int_clamped()
       for part in 0..=count {
         share = F64(part) / F64(count)
         points.push((bend[i - 1] + span * share, along + span.length() * share))
@@ -62,7 +63,9 @@ pub fn expect_even_steps(figure: Figure, placing: Placing) {
   share = points[points.size - 1].1 / F64(wire.steps.size)
   expect share <= 6.001 and (wire.step_length - share).abs() < 0.001
   for i, step in wire.steps {
-    expect 0.0 < (end(step) - start(step)).length() < 12.0
+    // That's far less than a gap between letters. Rounding may add half a unit each way at each
+    // end.
+    expect 0.0 < (end(step) - start(step)).length() < 2.0 * share + 1.42
     for (at, shares) in [(start(step), i), (end(step), i + 1)] {
       from = points.partition_point(((_, along)) => along < share * (F64(shares) - 0.5) - 0.5)
       to = points.partition_point(((_, along)) => along <= share * (F64(shares) + 0.5) + 0.5)

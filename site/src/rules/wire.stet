@@ -39,7 +39,7 @@ pub fn Wire.start_of(self, place: Size) -> Point {
   Point(F64(step.x), F64(step.y))
 }
 
-fn length_of(bend: Bend) -> F64 {
+pub fn length_of(bend: Bend) -> F64 {
   var length = 0.0
   for i in 1..bend.size { length += (bend[i] - bend[i - 1]).length() }
 

@@ -18,8 +18,8 @@ pub fn read_word(typed: Str) -> Reading {
   :word(Word.of(inner.upper_ascii()) else return :unfit)
 }
 
-// The size of a square of the letters' grid, in the smallest word.
-const square = Point(7.0, 9.0)
+// The size of a square of the letters' grid, before the sliders enlarge it.
+const square = Point(10.0, 13.0)
 
 const letter_gap = 2.6 * square.x
 const space_width = 2.0 * square.x

@@ -81,7 +81,16 @@ test "a word runs left to right, a letter at a time, and no step joins two lette
   expect wire.steps.all(step => (step.x - 35) % 162 <= 103)
 }
 
-test "the smallest I has six stems and six faces" {
+test "a short bend may be one long step, and the turns are still even" {
+  expect_even_steps(spelled("3WO"), Placing { size: 5, across: 0, down: 0 })
+}
+
+test "the widest word that's short of wire still fits once it's enlarged" {
+  expect_even_steps(spelled(each("I      I", "L      L")), Placing { size: 0, across: 100 })
+}
+
+test "the smallest I has six stems, and six faces on them" {
   plants = grow(watered(put_up(spelled("I"), Placing { size: 0 }), [], spacing: each(Spacing.all)))
-  expect plants.map(plant => plant.stem.size) == [3; 6]
+  expect plants.map(plant => plant.stem.size >= 10) == [true; 6]
+  expect plants.all(plant => (plant.face - plant.neck).length() < 20.0 * plant.scale)
 }
