@@ -92,6 +92,9 @@
 
   .packet { order: -2; grid-column: 1 / -1; justify-self: center; width: min(100%, 130dvh) }
   .shelf { order: -1; flex-direction: column-reverse; gap: 0.75rem }
+
+  /* The tank leaves the shelf during a stroke. A shorter page could scroll under the hand. */
+  .bathroom:has(.in-use) { padding-bottom: 16rem }
 }
 
 @media (width <= 40rem) {

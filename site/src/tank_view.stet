@@ -6,7 +6,7 @@ import ./shower
 pub view TankView() {
   live hot = shower.scene?.hot_left() else full_tank
 
-  <section class="label tank" aria-label="The tank">
+  <section class="label tank" class.in-use={shower.is_under_way} aria-label="The tank">
     <h2>"The Tank"</h2>
     <div class="reading">
       <Cylinder hot={@hot}/>

@@ -1,0 +1,58 @@
+import test_tabs { BrowserTab, css, wait }
+import ./hands { hold_still, open_packet, tally_shown, tank_shown }
+
+with test_tabs
+
+fn is_in_window(tab: BrowserTab, target: Str, width: Int, height: Int) -> Bool {
+  box = tab.bounding_box(target)
+  box.width > 0.0
+    and box.x >= 0.0
+    and box.y >= 0.0
+    and box.x + box.width <= F64(width)
+    and box.y + box.height <= F64(height)
+}
+
+test "during any stroke on a small screen, the tank is in view and clear of the picture" {
+  set_time_limit(2m)
+  (shape, (width, height)) =
+    (each("None", "Ring"), each((390, 800), (320, 568), (844, 390), (800, 1100), (1280, 600)))
+  tab = open_packet()
+  tab.resize(width, height)
+  tab.click(shape)
+  tab.focus(css("#bed"))
+  bed = tab.bounding_box(css("#bed"))
+  tab.finger_down(css("#bed"), 100.0, 100.0)
+  wait(1s)
+  if shape == "Ring" { tab.finger_up() }
+  expect tank_shown(tab) == ["186 pints", "Hot. Grandmother is in."]
+  expect tab.bounding_box(css("#bed")) == bed and not bed.overlaps(tab.bounding_box(css(".tank")))
+  for part in [css("#bed"), css(".reading strong"), css(".reading span")] {
+    expect (part, is_in_window(tab, part, width, height)) == (part, true)
+  }
+
+  if shape == "Ring" {
+    expect is_in_window(tab, "Finish", width, height)
+    tab.tap("Finish")
+  } else {
+    tab.finger_up()
+  }
+
+  expect tally_shown(tab) == "1 sowing · 74 pints of hot water · 0 cases of frost"
+}
+
+fn expect_all_in_window(tab: BrowserTab) {
+  for part in [".packet", ".queue", ".shelf"] { expect is_in_window(tab, css(part), 1440, 1000) }
+  expect tab.bounding_box(css("main")).height <= 1000.0
+    and not tab.overflows_horizontally(css("html"))
+}
+
+test "everything fits a screen of 1440 by 1000, with a complaint or in the middle of a stroke" {
+  tab = open_packet()
+  tab.resize(1440, 1000)
+  tab.click("Word")
+  tab.type("Your word", "BIRTHDAYS")
+  expect_all_in_window(tab)
+  tab.type("Your word", "BIRTHDAY")
+  hold_still(tab, 1s)
+  expect_all_in_window(tab)
+}
