@@ -117,7 +117,7 @@ spec fn keeps_to_wire(plant: Plant, stroke: Stroke, turn: Turn) -> Bool {
       or every i, node in plant.stem { lies_along(node, stroke.steps[turn.from + i]) })
 }
 
-spec fn lies_along(node: Node, step: Step) -> Bool {
+pub spec fn lies_along(node: Node, step: Step) -> Bool {
   identical(node.at, Point(F64(step.x), F64(step.y)))
     and identical(node.wire_to, step.wire_to.map(to => Point(F64(to.x), F64(to.y))))
 }

@@ -1,10 +1,13 @@
 // A stroke along a trellis, from the first press until it's finished.
 import ./family { Queue, family_size }
+import ./growth { grow, lies_along }
 import ./point { Point }
 import ./stroke { Spacing, Step, Stroke, stride }
 import ./tank { full_tank }
-import ./turns { current_place, turns_of }
+import ./turns { current_place, pints_used, turns_of }
 import ./wire { Wire }
+
+part proofs/watering
 
 // `stroke` has the wire as far as the shower has come. `hand` is where its movement is next
 // measured from, and is none while it's lifted. `owed` is how far it has moved since the last step.
@@ -114,5 +117,19 @@ pub proof fn those_ahead_keep_their_share(later: Stroke, earlier: Stroke) {
   require carries_on(later, earlier)
   claim every i in 0..current_place(earlier) {
     turns_of(later)[i].pints == turns_of(earlier)[i].pints
+  }
+
+  first_turns_agree(later, earlier, current_place(earlier))
+}
+
+// However early it's finished, the six stems are the six parts of the wire, step for step.
+pub proof fn stems_are_the_wire(watering: Watering, place: Size) {
+  require place < family_size
+
+  spec sixth = watering.wire.steps.size / family_size
+  claim if grow(watering.finished()) returns plants {
+    plants[place].stem.size == sixth and every i, node in plants[place].stem {
+      lies_along(node, watering.wire.steps[place * sixth + i])
+    }
   }
 }
