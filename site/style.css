@@ -77,9 +77,9 @@
   &[aria-busy="true"] { background: none; color: var(--red); opacity: 1 }
 }
 
-/* In a low window the labels scroll, and the packet stays in view. */
+/* In a low window the labels scroll, and the packet stays in view. It's above their shadows. */
 @media (width >= 64rem) {
-  .bathroom .packet { position: sticky; top: 0.75rem }
+  .bathroom .packet { position: sticky; top: 0.75rem; z-index: 2 }
 }
 
 /* With no room at the sides, the labels go below the packet, in the order they're reached for. */
