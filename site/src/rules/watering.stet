@@ -9,8 +9,9 @@ import ./wire { Wire }
 
 part proofs/watering
 
-// `stroke` has the wire as far as the shower has come. `hand` is where its movement is next
-// measured from, and is none while it's lifted. `owed` is how far it has moved since the last step.
+// `stroke` has the wire as far as the shower has come, and its queue is the order of going in.
+// `hand` is where its movement is next measured from, and is none while it's lifted. `owed` is how
+// far it has moved since the last step.
 pub type Watering { pub readonly stroke: Stroke, wire: Wire, hand: Point?, owed: F64 }
   claim follows(@stroke, @wire)
 
@@ -81,6 +82,13 @@ pub fn Watering.run_water(edit self, pints: Size) {
   claim carries_on(@stroke, old @stroke) and @stroke.steps.size == old @stroke.steps.size
 
   if not @is_lifted() { @stroke.run_water(pints) }
+}
+
+// The bather and those before them keep their turns, wherever they are in the new queue.
+pub fn Watering.reorder(edit self, queue: Queue) {
+  gone_in = @stroke.queue[..current_place(@stroke) + 1]
+  waiting = queue.filter(relative => not gone_in.has(relative))
+  @stroke.queue = Queue.of(gone_in + waiting) else panic("everyone has gone in or is waiting")
 }
 
 // Runs along the rest of the wire in no time.
