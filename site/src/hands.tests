@@ -61,6 +61,11 @@ pub fn go_forward(tab: BrowserTab, distance: F64) {
   }
 }
 
+// Drags a relative to this place in the queue, counting from 1.
+pub fn drag_to(tab: BrowserTab, name: Str, place: Int) {
+  tab.drag(css("strong", text: name), css(".queue li:nth-child({place}) strong"))
+}
+
 // The page takes up these strokes as if another tab had drawn them.
 pub fn put_in_packet(tab: BrowserTab, strokes: [Stroke]) {
   tab.store(:unsent, "packet", json.encode(packet_of(strokes)))

@@ -1,8 +1,10 @@
-// How the next stroke will be sown. A stroke takes its own copy of these when it begins.
+// How the next stroke will be sown. A stroke takes its own copy of these when it begins, and one
+// on a trellis is also told of each new queue.
 import storage
 import extra/sortable { Move }
 import ./rules/family { Queue, Relative, usual_queue }
 import ./rules/stroke { Spacing }
+import ./shower
 
 // A visit begins with what was last chosen in any tab, and doesn't follow other tabs after that.
 // The two are kept apart, so that choosing one doesn't save over another tab's choice of the other.
@@ -25,6 +27,7 @@ pub fn send_first_to_back() {
 fn line_up(order: Queue) {
   @queue = order
   @kept_queue.set(order)
+  shower.reorder(order)
 }
 
 pub fn choose(choice: Spacing) {

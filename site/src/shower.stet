@@ -1,6 +1,6 @@
 // The shower head, and the stroke that it's in the middle of.
 import ./album
-import ./rules/family { family_size }
+import ./rules/family { Queue, family_size }
 import ./rules/point { Point }
 import ./rules/scene { Scene, scene_at }
 import ./rules/specimen { specimen_after, specimen_pints }
@@ -39,6 +39,11 @@ tested claim album.packet.strokes.is_empty()
   or @scene is none
   or @is_under_way
   or @rinsing is not none
+
+// On a trellis, those who are waiting stand just as they do in the queue.
+tested claim if @is_on_trellis and @scene is some(now) {
+  now.waiting == settings.queue.filter(relative => now.waiting.has(relative))
+}
 
 // Where the shower head is, if it's over the bed.
 pub var aim: Point? = none
@@ -89,6 +94,11 @@ pub fn move(hand: Hand, to: Point) {
 
 pub fn go_forward(hand: Hand, distance: F64) {
   if @holder == hand and edit @watering is some(it) { it.go_forward(distance) }
+}
+
+// A freehand stroke keeps the queue that it began with.
+pub fn reorder(queue: Queue) {
+  if edit @watering is some(it) { it.reorder(queue) }
 }
 
 pub fn hang_up() { @aim = none }

@@ -1,7 +1,12 @@
 // Every pixel of a trellis, through Undo, Redo and a reload.
 import test_tabs { BrowserTab, wait }
 import ./bitmap { Bitmap, pixels_differing }
-import ./hands { go_forward, hang_up, press_at, sow_posy, tally_shown }
+import ./hands {
+  advice_shown, drag_to, go_forward, hang_up, hold_still, press_at, queue_shown, sow_posy,
+  tally_shown, tank_shown,
+}
+import ./rules/figures { Placing, put_up }
+import ./rules/word { spelled }
 import ./screen { Screenshots, open_at_print_size, packet_shown }
 
 with test_tabs
@@ -46,4 +51,44 @@ test "a trellis is one sowing and one Undo, and changing the wire afterwards doe
   tab.reload()
   wait(2s)
   expect pixels_differing(packet_shown(tab), both) == 0
+}
+
+// It has been tapped already. This goes to the middle of the second turn, and lingers there.
+fn water_hello(tab: BrowserTab) {
+  wire = put_up(spelled("HELLO"), Placing {})
+  press_at(tab, 400.0, 300.0)
+  go_forward(tab, 1.5 * wire.step_length * F64(wire.trellis.steps_per_turn))
+  wait(1s)
+  tab.pointer_up()
+}
+
+test "a word that's reordered twice is one sowing, and just as if it had begun in that order" {
+  set_time_limit(3m)
+  new_order = "Grandmother, Uncle, Baby, The Teenager, Mother, Father"
+  tab = open_at_print_size()
+  tab.click("Word")
+  tab.type("Your word", "hello")
+  hold_still(tab, 0s)
+  drag_to(tab, "Uncle", 2)
+  water_hello(tab)
+  expect tank_shown(tab) == ["182 pints", "Hot. Uncle is in."]
+  drag_to(tab, "Baby", 3)
+  tab.click("Finish")
+  expect advice_shown(tab)[0] == "No frost, but keep an eye on Uncle."
+  expect tally_shown(tab) == "1 sowing · 74 pints of hot water · 0 cases of frost"
+  reordered = shown_with_no_wire(tab)
+  tab.click("Undo")
+  expect tab.is_disabled("Undo") and queue_shown(tab) == new_order
+  tab.click("Redo")
+  expect pixels_differing(shown_with_no_wire(tab), reordered) == 0
+  tab.reload()
+  expect pixels_differing(shown_with_no_wire(tab), reordered) == 0 and queue_shown(tab) == new_order
+
+  tab.click("Dig it all up")
+  tab.click("Word")
+  tab.type("Your word", "hello")
+  hold_still(tab, 0s)
+  water_hello(tab)
+  tab.click("Finish")
+  expect pixels_differing(shown_with_no_wire(tab), reordered) == 0
 }

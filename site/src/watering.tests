@@ -64,7 +64,7 @@ test "lifting at the wire's end finishes, with a late frost unless the pause was
   expect is_blue(color_in_bed(tab, 36.0, 60.0)) == (cases == "1 case")
 }
 
-test "leaving the window makes it wait, and a new queue or spacing applies from the next stroke" {
+test "leaving the window makes it wait, and a new spacing applies from the next stroke" {
   set_time_limit(2m)
   tab = open_packet()
   for _ in 0..2 { sow_posy(tab) }
