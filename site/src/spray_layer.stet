@@ -23,7 +23,7 @@ pub view SprayLayer(width: Int) {
 
   task paint_running {
     run while shower.scene is not none
-    restart on width, shower.is_waiting
+    restart on width, shower.is_waiting, settings.queue
 
     var fixture: Fixture? = none
     loop {
@@ -33,7 +33,7 @@ pub view SprayLayer(width: Int) {
       draw_scene(wiped(document.element("canvas#spray"), width), scene, moved)
       fixture = moved
 
-      // Nothing moves while a stroke waits, which may be for hours.
+      // A stroke may wait for hours, and meanwhile only a new queue changes the scene.
       if shower.is_waiting { return }
     }
   }

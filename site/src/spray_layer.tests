@@ -1,6 +1,6 @@
 import test_tabs { BrowserTab, css, wait }
 import ./bitmap { Bitmap, pixels_differing }
-import ./hands { face_x, move_to, open_packet, press_at }
+import ./hands { drag_to, face_x, hold_still, move_to, open_packet, open_with_trellis, press_at }
 import ./screen { Screenshots, packet_shown }
 
 with test_tabs
@@ -36,4 +36,22 @@ test "plants look the same while their stroke is under way as once it's sown" {
     expect pixels_differing(under_way, sown, leeway: 4) == 0
     tab.click("Undo")
   }
+}
+
+test "the little queue shows a new order while the stroke waits, and the shower stays put" {
+  set_time_limit(2m)
+  tab = open_with_trellis("Ring")
+  hold_still(tab, 1s)
+  wait(1s)
+  before = packet_shown(tab)
+  drag_to(tab, "Uncle", 2)
+  wait(500ms)  // That's one frame.
+  reordered = packet_shown(tab)
+  expect pixels_differing(reordered, before) > 0
+
+  // This stroke has Uncle second from the start.
+  tab.press("escape")
+  hold_still(tab, 1s)
+  wait(1s)
+  expect pixels_differing(reordered, packet_shown(tab)) == 0
 }
