@@ -55,4 +55,5 @@ test "everything fits a screen of 1440 by 1000, with a complaint or in the middl
   tab.type("Your word", "BIRTHDAY")
   hold_still(tab, 1s)
   expect_all_in_window(tab)
+  expect tab.has_text(css("[aria-label=Trellis]"), "choose who goes in next")
 }

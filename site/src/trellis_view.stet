@@ -24,6 +24,7 @@ pub view TrellisView() {
       <p class="hint">
         "Press anywhere in the picture. Move any way to go forward, and hold still to linger. Lift to rest, and press to carry on. Lift at the end, or Finish."
       </p>
+      <p class="hint">"Reorder the queue at any time to choose who goes in next."</p>
     } else {
       <p class="hint">"Put up a wire, and water along it."</p>
     }
