@@ -1,10 +1,10 @@
 // A stroke along a trellis, from the first press until it's finished.
-import ./family { Queue, family_size }
+import ./family { Queue, Relative, family_size }
 import ./growth { grow, lies_along }
 import ./point { Point }
 import ./stroke { Spacing, Step, Stroke, stride }
 import ./tank { full_tank }
-import ./turns { current_place, pints_used, turns_of }
+import ./turns { Turn, current_place, pints_used, turns_of }
 import ./wire { Wire }
 
 part proofs/watering
@@ -86,9 +86,30 @@ pub fn Watering.run_water(edit self, pints: Size) {
 
 // The bather and those before them keep their turns, wherever they are in the new queue.
 pub fn Watering.reorder(edit self, queue: Queue) {
+  // Those who haven't been in will go in the new queue's order.
+  spec next = current_place(old @stroke) + 1
+  claim @stroke.queue[next..] == queue.filter(relative => (old @stroke.queue)[next..].has(relative))
+
+  // Nobody loses a turn that they've begun, or a pint of it, so the tank is as it was.
+  claim current_place(@stroke) == current_place(old @stroke)
+  claim turns_of(@stroke)[..next] == turns_of(old @stroke)[..next]
+  claim pints_used(turns_of(@stroke)[..next]) == pints_used(turns_of(old @stroke)[..next])
+
+  // Nobody goes in twice.
+  claim every relative in @stroke.queue[..next] { not @stroke.queue[next..].has(relative) }
+
+  // No water runs, and the shower is neither moved, lifted nor pressed.
+  claim identical(self, Watering {
+    ..old self,
+    stroke: Stroke { ..old @stroke, queue: @stroke.queue },
+  })
+
   gone_in = @stroke.queue[..current_place(@stroke) + 1]
   waiting = queue.filter(relative => not gone_in.has(relative))
   @stroke.queue = Queue.of(gone_in + waiting) else panic("everyone has gone in or is waiting")
+  proof is_on_one_side(old @stroke.queue, next)
+  proof is_on_one_side(@stroke.queue, next)
+  proof only_bathers_change(@stroke, old @stroke, next)
 }
 
 // Runs along the rest of the wire in no time.
@@ -120,7 +141,8 @@ spec fn goes_on_dry(later: Stroke, earlier: Stroke) -> Bool {
   }
 }
 
-// Every method of a Watering claims to carry on, so none changes what those ahead have had.
+// Every method of a Watering claims to carry on, so none changes what those ahead have had. The one
+// exception is `reorder`, which claims outright to leave their turns alone.
 pub proof fn those_ahead_keep_their_share(later: Stroke, earlier: Stroke) {
   require carries_on(later, earlier)
   claim every i in 0..current_place(earlier) {
