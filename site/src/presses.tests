@@ -16,12 +16,15 @@ fn open_on_touch_screen(width: Int, height: Int) -> BrowserTab {
   tab
 }
 
-fn scroll_to_top(tab: BrowserTab) { tab.scroll_by(css("#bed"), 0.0, -5000.0) }
+fn scroll_to_top(tab: BrowserTab) {
+  tab.scroll_by(css("#bed"), 0.0, -5000.0)
+  expect tab.bounding_box(css("main")).y == 0.0
+}
 
-// `x` and `y` are measured from the corner of the screen.
+// `x` and `y` are measured from the top of the page. A step that named the bed would first scroll
+// all of it into view.
 fn touch_picture(tab: BrowserTab, x: F64, y: F64, time: Duration = 0s) {
-  bed = tab.bounding_box(css("#bed"))
-  tab.finger_down(css("#bed"), x - bed.x, y - bed.y)
+  tab.finger_down(css("main"), x, y)
   wait(time)
   tab.finger_up()
 }
@@ -39,4 +42,45 @@ test "a first touch leaves a ring waiting, even where Finish comes up under the 
   expect tally_shown(tab) == nothing_sown
   tab.tap("Finish")
   expect tally_shown(tab) == "1 sowing · {used} pints of hot water · 0 cases of frost"
+}
+
+// From a small phone on its side to the widest window in which the tank floats over the page.
+type Width = Int where 480 <= it < 1024
+type Height = Int where 300 <= it <= 700
+
+// The point of the picture that's nearest to where Finish will come up.
+fn nearest_to_finish(tab: BrowserTab) -> (F64, F64) {
+  tab.press_in(css("#bed"), "space")
+  scroll_to_top(tab)
+  (bed, finish) = (tab.bounding_box(css("#bed")), tab.bounding_box("Finish"))
+  tab.press("escape")
+  (
+    (finish.x + finish.width / 2.0).clamp(bed.x + 2.0, bed.x + bed.width - 2.0),
+    (finish.y + finish.height / 2.0).clamp(bed.y + 2.0, bed.y + bed.height - 2.0),
+  )
+}
+
+fn expect_only_to_water(width: Int, height: Int) {
+  tab = open_on_touch_screen(width, height)
+  tab.click("Frame")
+  (x, y) = nearest_to_finish(tab)
+  tab.click("Wreath")
+  scroll_to_top(tab)
+  touch_picture(tab, x, y)
+  expect tank_shown(tab) == ["236 pints", "Hot. Grandmother is in."]
+  expect tally_shown(tab) == nothing_sown and tab.bounding_box(css("main")).y == 0.0
+
+  // The keys go to the picture and not to a button, though a finger isn't told about them.
+  expect tab.is_focused(css("#bed")) and not tab.is_visible(css("#keys"))
+}
+
+test "on any screen, a touch on the picture only waters" (width: Width, height: Height) {
+  set_time_limit(3m)
+  expect_only_to_water(width, height)
+}
+
+test "a touch at the picture's edge only waters, though Finish comes up just beside it" {
+  set_time_limit(2m)
+  (width, height) = each((640, 360), (667, 375), (800, 600), (600, 600))
+  expect_only_to_water(width, height)
 }
