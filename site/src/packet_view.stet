@@ -1,4 +1,5 @@
 // The packet on the screen, and the bed in it that takes the pointer.
+import browser
 import ./album
 import ./art/paper { bed_corner, bed_size, packet_size }
 import ./graphics
@@ -44,6 +45,7 @@ view Bed() {
     on.pointerup={shower.turn_off(:pointer(event.id))}
     on.pointercancel={shower.interrupt(:pointer(event.id))}
     on.pointerleave={shower.hang_up()}
+    on.touchstart.prevent={take_focus()}
     on.contextmenu={event.prevent_default()}
     on.keydown={steering.press(event)}
     on.keyup={steering.release(event)}
@@ -58,5 +60,9 @@ view Bed() {
     </p>
   </div>
 }
+
+// A browser sends a tap's click to whatever is under the finger by the time it lifts, which may be
+// Finish. So a touch on the bed is kept from becoming a tap, and this does the part that's wanted.
+fn take_focus() { document.element("div#bed").focus(focus_visible: false, prevent_scroll: true) }
 
 fn in_bed(event: PointerEvent) -> Point { Point(event.x, event.y) * (bed_size.x / event.width) }

@@ -44,10 +44,6 @@ test "a first touch leaves a ring waiting, even where Finish comes up under the 
   expect tally_shown(tab) == "1 sowing · {used} pints of hot water · 0 cases of frost"
 }
 
-// From a small phone on its side to the widest window in which the tank floats over the page.
-type Width = Int where 480 <= it < 1024
-type Height = Int where 300 <= it <= 700
-
 // The point of the picture that's nearest to where Finish will come up.
 fn nearest_to_finish(tab: BrowserTab) -> (F64, F64) {
   tab.press_in(css("#bed"), "space")
@@ -60,27 +56,24 @@ fn nearest_to_finish(tab: BrowserTab) -> (F64, F64) {
   )
 }
 
-fn expect_only_to_water(width: Int, height: Int) {
-  tab = open_on_touch_screen(width, height)
-  tab.click("Frame")
-  (x, y) = nearest_to_finish(tab)
-  tab.click("Wreath")
-  scroll_to_top(tab)
-  touch_picture(tab, x, y)
-  expect tank_shown(tab) == ["236 pints", "Hot. Grandmother is in."]
-  expect tally_shown(tab) == nothing_sown and tab.bounding_box(css("main")).y == 0.0
-
-  // The keys go to the picture and not to a button, though a finger isn't told about them.
-  expect tab.is_focused(css("#bed")) and not tab.is_visible(css("#keys"))
-}
-
-test "on any screen, a touch on the picture only waters" (width: Width, height: Height) {
+test "on any screen, a touch on the picture only waters" {
   set_time_limit(3m)
-  expect_only_to_water(width, height)
-}
 
-test "a touch at the picture's edge only waters, though Finish comes up just beside it" {
-  set_time_limit(2m)
-  (width, height) = each((640, 360), (667, 375), (800, 600), (600, 600))
-  expect_only_to_water(width, height)
+  // These run up to the widest window in which the tank's panel floats over the page.
+  width = each(480, 600, 640, 667, 800, 1023)
+  tab = open_on_touch_screen(width, 300)
+  tab.click("Frame")
+  for height in [300, 360, 375, 480, 600, 700] {
+    tab.resize(width, height)
+    (x, y) = nearest_to_finish(tab)
+    tab.click("Wreath")
+    scroll_to_top(tab)
+    touch_picture(tab, x, y)
+    expect (height, tank_shown(tab)) == (height, ["236 pints", "Hot. Grandmother is in."])
+    expect tally_shown(tab) == nothing_sown and tab.bounding_box(css("main")).y == 0.0
+
+    // The keys go to the picture and not to a button, though a finger isn't told about them.
+    expect tab.is_focused(css("#bed")) and not tab.is_visible(css("#keys"))
+    tab.press("escape")
+  }
 }
