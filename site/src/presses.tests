@@ -1,6 +1,6 @@
 // A press does one thing, so a trellis never ends as a side effect of one.
 import test_tabs { BrowserTab, css, open_blank_tab, wait }
-import ./hands { tally_shown, tank_shown }
+import ./hands { hold_still, open_with_trellis, queue_shown, tally_shown, tank_shown }
 
 with test_tabs
 
@@ -76,4 +76,21 @@ test "on any screen, a touch on the picture only waters" {
     expect tab.is_focused(css("#bed")) and not tab.is_visible(css("#keys"))
     tab.press("escape")
   }
+}
+
+test "Escape calls off a move however long it's held, and a fresh press abandons the stroke" {
+  tab = open_with_trellis("Frame")
+  hold_still(tab, 1s)
+  tab.press_in("Move Grandmother", "space")
+  tab.press("down")
+  expect tab.attribute("Move Grandmother", "aria-pressed") == "true"
+  tab.key_down("escape")
+  for _ in 0..3 { tab.key_repeat("escape") }
+  tab.key_up("escape")
+  expect tab.attribute("Move Grandmother", "aria-pressed") == "false"
+  expect queue_shown(tab) == "Grandmother, The Teenager, Mother, Father, Baby, Uncle"
+  expect tank_shown(tab) == ["186 pints", "Hot. Grandmother is in."]
+  tab.press("escape")
+  expect tank_shown(tab) == ["240 pints", "Hot. The bathroom is free."]
+  expect tally_shown(tab) == nothing_sown
 }
