@@ -1,6 +1,6 @@
 // A press does one thing, so a trellis never ends as a side effect of one.
-import test_tabs { BrowserTab, css, open_blank_tab, wait }
-import ./hands { hold_still, open_with_trellis, queue_shown, tally_shown, tank_shown }
+import test_tabs { BrowserTab, css, open_blank_tab, role, wait }
+import ./hands { hold_still, open_packet, open_with_trellis, queue_shown, tally_shown, tank_shown }
 
 with test_tabs
 
@@ -93,4 +93,30 @@ test "Escape calls off a move however long it's held, and a fresh press abandons
   tab.press("escape")
   expect tank_shown(tab) == ["240 pints", "Hot. The bathroom is free."]
   expect tally_shown(tab) == nothing_sown
+}
+
+// What a key may have been pressed for, before it begins to repeat.
+type Purpose = a_move | a_notice | an_earlier_stroke
+
+test "a key that's held down never ends a trellis, whatever it was pressed for" {
+  set_time_limit(2m)
+  (purpose, keys) = (each(Purpose.all), each("escape", "enter", "space", "ctrl z"))
+  tab = open_packet()
+  tab.store(:unsent, "packet", "nonsense", is_heard: false)
+  tab.reload()
+  tab.click("Frame")
+  hold_still(tab, 0s)
+  match purpose {
+    :a_move => tab.press_in("Move Grandmother", "space")
+    :a_notice => tab.focus("Dismiss")
+    :an_earlier_stroke => tab.focus(css("#bed"))
+  }
+
+  held = keys.words().list()
+  for key in held { tab.key_down(key) }
+  if not tab.is_visible(role(:button, "Finish")) { hold_still(tab, 0s) }
+  before = (tank_shown(tab), tally_shown(tab))
+  for _ in 0..3 { tab.key_repeat(held[held.size - 1]) }
+  for key in held { tab.key_up(key) }
+  expect tab.is_visible(role(:button, "Finish")) and (tank_shown(tab), tally_shown(tab)) == before
 }
