@@ -24,7 +24,11 @@ pub fn press(event: KeyEvent) {
 
   // While a picture is printing, Ctrl+S mustn't fall through to the browser's own Save.
   ours = keys.filter(key => can_run(key.id) or (key.id == :save and picture_file.save.running))
-  if @listener.press(event, ours) is some(command) and can_run(command) { run(command) }
+  command = @listener.press(event, ours) else return
+
+  // Any command would end the stroke, and a key that's repeating was pressed for something else.
+  if event.repeat and shower.is_under_way { return }
+  if can_run(command) { run(command) }
 }
 
 pub fn can_run(command: Command) -> Bool {
