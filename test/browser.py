@@ -86,7 +86,16 @@ class Browser:
         self.call("Browser.setDownloadBehavior", behavior="allow", downloadPath=str(self.downloads))
         self.call("Page.addScriptToEvaluateOnNewDocument", source=first_script)
         self.call("Page.navigate", url=address)
-        expect_soon("The page opened", lambda: self.run("!!document.querySelector('#paper')"), True)
+        self.wait_for_page()
+
+    def reload(self):
+        self.run("window.isOld = true")
+        self.call("Page.reload")
+        self.wait_for_page()
+
+    def wait_for_page(self):
+        is_open = "!window.isOld && !!document.querySelector('#paper')"
+        expect_soon("The page opened", lambda: self.run(is_open), True)
 
     def text(self, selector):
         return self.run(f"document.querySelector('{selector}').textContent")
@@ -96,6 +105,16 @@ class Browser:
 
     def sowings(self):
         return self.tally().split(" · ")[0]
+
+    def shows(self, text):
+        return text in self.run("document.body.innerText")
+
+    def type(self, selector, text):
+        self.run(f"""{{
+          const field = document.querySelector('{selector}')
+          field.value = '{text}'
+          field.dispatchEvent(new Event('input', {{ bubbles: true }}))
+        }}""")
 
     def click(self, label):
         buttons = "[...document.querySelectorAll('button')]"
@@ -117,6 +136,10 @@ class Browser:
         zoom = bed["width"] / 820
         self.call("Input.dispatchMouseEvent", type=kind, button="left", clickCount=1,
                   x=bed["x"] + x * zoom, y=bed["y"] + y * zoom)
+
+    def tap(self):
+        self.mouse("mousePressed", 400, 300)
+        self.mouse("mouseReleased", 400, 300)
 
     def sow_border(self, y):
         self.mouse("mousePressed", 30, y)

@@ -1,0 +1,50 @@
+#!/usr/bin/env python3
+# Packets that fill the browser's storage, at their real size.
+from tempfile import TemporaryDirectory
+
+from browser import Browser, expect_soon, serve_site
+
+nothing_sown = "Contents: six relatives. Towels included."
+couldnt_save = "be saved on this device."
+
+
+def put_up_largest_word(browser):
+    browser.click("Word")
+    browser.type('[aria-label="Your word"]', "888")
+    browser.type("[type=range]", "100")
+
+
+def sow_word(browser):
+    browser.tap()
+    browser.click("Finish")
+
+
+def dig_up_more_than_was_kept(browser):
+    put_up_largest_word(browser)
+    sown = 0
+    while not browser.shows(couldnt_save):
+        sow_word(browser)
+        sown += 1
+        if sown > 1000:
+            raise SystemExit("Storage never filled.")
+    kept = sown - 1
+    for _ in range(2):
+        sow_word(browser)
+
+    browser.click("Dig it all up")
+    browser.click("Undo")
+    expect_soon("An Undo in the same visit", browser.sowings, f"{kept + 3} sowings")
+    browser.click("Dig it all up")
+    browser.reload()
+    expect_soon("After digging up", browser.tally, nothing_sown)
+    browser.click("Undo")
+    expect_soon("An Undo in the next visit", browser.sowings, f"{kept} sowings", seconds=10)
+    browser.reload()
+    expect_soon("After another reload", browser.sowings, f"{kept} sowings")
+
+
+address = serve_site()
+for case in [dig_up_more_than_was_kept]:
+    with TemporaryDirectory(ignore_cleanup_errors=True) as profile, Browser(profile) as browser:
+        browser.visit(address)
+        case(browser)
