@@ -1,0 +1,119 @@
+// What's kept when the browser has little room.
+import json
+import random
+import test_tabs { BrowserTab }
+import ./hands { hold_still, open_packet, sow_border, sow_posy, tally_shown }
+import ./rules/packet { Packet }
+import ./rules/samples { border_with_pauses, packet_of }
+
+with test_tabs
+
+const nothing_sown = "Contents: six relatives. Towels included."
+const warning = "Your changes couldn't be saved on this device."
+
+// Chromium keeps this many characters for a site, and the keys use a few hundred of them.
+const quota = 5 * 1024 * 1024
+const for_keys = 400
+
+// A border takes about 3,700 characters, and a posy about 150.
+fn open_with_room_for(characters: Int) -> BrowserTab {
+  tab = open_packet()
+  tab.store(:local, "filler", "x".repeat(quota - for_keys - characters), is_heard: false)
+  tab
+}
+
+fn kept(tab: BrowserTab) -> Packet {
+  json.decode<Packet>(tab.stored(:unsent, "packet") else return Packet {})
+}
+
+fn sowings_shown(tab: BrowserTab) -> Int { tally_shown(tab).cut(' ').0.to_int() else 0 }
+
+// Digs up, and expects the next visit to have all the strokes that had been kept, in their order.
+fn dig_up(tab: BrowserTab) {
+  before = kept(tab).strokes
+  tab.click("Dig it all up")
+  after = kept(tab)
+  expect after.strokes.size == 0 and after.dug_up.size >= before.size
+  expect after.dug_up[..before.size] == before
+}
+
+test "whatever the room, and whatever went before, digging up loses no stroke that was kept" {
+  set_time_limit(3m)
+  seed = each(0..6)
+  var dice = random.new(seed)
+  borders = 1 + seed % 3
+  tab = open_with_room_for(3800 * borders + dice.below(1500))
+  for step in 0..30 {
+    match dice.below(12) {
+      0..=4 => sow_border(tab, 100.0 + 10.0 * F64(step))
+      5 => hold_still(tab, 0s, x: 100.0 + 10.0 * F64(step))
+      6 | 7 => tab.press("ctrl+z")
+      8 => tab.press("ctrl+shift+z")
+      9 => tab.reload()
+      else => if sowings_shown(tab) > 0 {
+        shown = tally_shown(tab)
+        dig_up(tab)
+        tab.click("Undo")
+        expect tally_shown(tab) == shown
+        dig_up(tab)
+      }
+    }
+
+    // The present picture comes first, and there's a warning whenever it isn't kept.
+    if sowings_shown(tab) <= borders { expect not tab.is_visible(warning) }
+    expect tab.is_visible(warning) or kept(tab).strokes.size == sowings_shown(tab)
+  }
+}
+
+test "what was dug up outlasts fresh sowing, but for the strokes that have to make way" {
+  set_time_limit(2m)
+  tab = open_with_room_for(3 * 3800 + 500)
+  for row in 1..=5 { sow_border(tab, 100.0 * F64(row)) }
+  expect tab.is_visible(warning)
+  dig_up(tab)
+  three = kept(tab).dug_up
+  sow_posy(tab)
+  expect three.size == 3 and kept(tab).dug_up == three
+  sow_border(tab, 50.0)
+  expect kept(tab).strokes.size == 2 and kept(tab).dug_up == three[..2]
+  tab.click("Undo")
+  tab.reload()
+  for _ in 0..2 { tab.click("Undo") }
+  expect tally_shown(tab) == "3 sowings · 72 pints of hot water · 0 cases of frost"
+}
+
+test "a tab that has run out of room doesn't lose another tab's stroke by digging up" {
+  set_time_limit(2m)
+  (first, second) = (open_with_room_for(3800 + 500), open_packet())
+  for y in [100.0, 200.0] { sow_border(first, y) }
+  sow_posy(second)
+  expect first.is_visible(warning) and kept(first).strokes.size == 2
+  dig_up(first)
+  first.click("Undo")
+  expect tally_shown(first) == "3 sowings · 72 pints of hot water · 0 cases of frost"
+}
+
+test "digging up doesn't bring back a stroke whose Undo couldn't be saved" {
+  tab = open_packet()
+  for y in [100.0, 200.0] { sow_border(tab, y) }
+  tab.set_storage_full(true)
+  for button in ["Undo", "Dig it all up", "Undo"] { tab.click(button) }
+  expect tally_shown(tab) == "1 sowing · 24 pints of hot water · 0 cases of frost"
+}
+
+test "digging up keeps an earlier version's packet, though there's no room for two of it" {
+  set_time_limit(2m)
+  unkept = each(0, 2)
+  text = json.encode(packet_of(List.filled(3, border_with_pauses([0; 6]))))
+  tab = open_with_room_for(text.size + 500)
+  tab.store(:local, "packet", text, is_heard: false)
+  tab.reload()
+  for _ in 0..unkept { sow_border(tab, 100.0) }
+  for button in ["Dig it all up", "Undo"] { tab.click(button) }
+  expect sowings_shown(tab) == 3 + unkept
+  tab.click("Dig it all up")
+  tab.reload()
+  expect tally_shown(tab) == nothing_sown
+  tab.click("Undo")
+  expect tally_shown(tab) == "3 sowings · 72 pints of hot water · 0 cases of frost"
+}
