@@ -1,6 +1,5 @@
 #!/usr/bin/env python3
-# With no room for both, the present picture is kept, and not the one that was dug up. A page test
-# can only make storage refuse everything.
+# With no room for both, the present picture is kept, and not the one that was dug up.
 from tempfile import TemporaryDirectory
 
 from browser import Browser, expect_soon, serve_site

@@ -2,6 +2,7 @@
 import browser
 import ./art/cel { overlay, pen_of, wiped }
 import ./art/plants { draw_stroke }
+import ./rules/packet { begins_with }
 import ./rules/stroke { Stroke }
 import ./shower
 
@@ -59,8 +60,4 @@ pub view PlantsLayer(width: Int) {
   }
 
   <canvas id="plants" aria-hidden="true"></canvas>
-}
-
-fn begins_with(strokes: [Frozen<Stroke>], start: [Frozen<Stroke>]) -> Bool {
-  start.size <= strokes.size and strokes[..start.size] == start
 }

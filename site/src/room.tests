@@ -65,7 +65,7 @@ test "whatever the room, and whatever went before, digging up loses no stroke th
   }
 }
 
-test "what was dug up outlasts fresh sowing, but for the strokes that have to make way" {
+test "what was dug up outlasts fresh sowing while there's room for both" {
   set_time_limit(2m)
   tab = open_with_room_for(3 * 3800 + 500)
   for row in 1..=5 { sow_border(tab, 100.0 * F64(row)) }
@@ -75,10 +75,10 @@ test "what was dug up outlasts fresh sowing, but for the strokes that have to ma
   sow_posy(tab)
   expect three.size == 3 and kept(tab).dug_up == three
   sow_border(tab, 50.0)
-  expect kept(tab).strokes.size == 2 and kept(tab).dug_up == three[..2]
-  tab.click("Undo")
-  tab.reload()
+  expect kept(tab).strokes.size == 2 and not tab.is_visible(warning)
   for _ in 0..2 { tab.click("Undo") }
+  tab.reload()
+  tab.click("Undo")
   expect tally_shown(tab) == "3 sowings · 72 pints of hot water · 0 cases of frost"
 }
 

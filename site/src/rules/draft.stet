@@ -1,6 +1,6 @@
 // A packet that's being worked on, with the versions that Undo and Redo can bring back.
 import extra/undo { History }
-import ./packet { Packet }
+import ./packet { Packet, count_shared }
 import ./stroke { Stroke }
 
 part proofs/draft
@@ -106,19 +106,6 @@ fn Draft.replant(edit self, strokes: [Frozen<Stroke>]) {
   shared = count_shared(@packet.strokes, strokes)
   @keep_first(shared)
   for stroke in strokes[shared..] { @sow(stroke) }
-}
-
-// How many strokes two packets have in common before they first differ.
-fn count_shared(a: [Frozen<Stroke>], b: [Frozen<Stroke>]) -> Size {
-  claim result <= min(a.size, b.size) and a[..result] == b[..result]
-  claim result == min(a.size, b.size) or a[result] != b[result]
-
-  most = min(a.size, b.size)
-  for i in 0..most {
-    if a[i] != b[i] { return i }
-  }
-
-  most
 }
 
 pub fn Draft.undo(edit self) {

@@ -22,3 +22,42 @@ pub fn Packet.after_steps(self, count: Int) -> Packet {
   if count < @steps_to_dig_up() { return Packet { strokes: @dug_up[..count], dug_up: [] } }
   Packet { strokes: @strokes[..count - @steps_to_dig_up()], dug_up: copy @dug_up }
 }
+
+// How many of the dug-up strokes, from the first, are in a packet that was kept. It may be from
+// before the digging up or after it.
+pub fn Packet.dug_up_strokes_in(self, kept: Packet) -> Size {
+  claim result <= @dug_up.size
+  claim begins_with(kept.strokes, @dug_up[..result]) or begins_with(kept.dug_up, @dug_up[..result])
+
+  // Saving that many loses none that had been kept.
+  claim if begins_with(@dug_up, kept.strokes) { begins_with(@dug_up[..result], kept.strokes) }
+  claim if begins_with(@dug_up, kept.dug_up) { begins_with(@dug_up[..result], kept.dug_up) }
+
+  max(count_shared(@dug_up, kept.strokes), count_shared(@dug_up, kept.dug_up))
+}
+
+// This packet, with its own strokes sown on top of another's.
+pub fn Packet.on_top_of(self, other: Packet) -> Packet {
+  claim begins_with(result.strokes, other.strokes) and result.dug_up == @dug_up
+  claim every stroke in @strokes { result.strokes.has(stroke) }
+  claim if begins_with(@strokes, other.strokes) { result == self }
+
+  Packet { ..self, strokes: other.strokes + @strokes[count_shared(@strokes, other.strokes)..] }
+}
+
+pub fn begins_with(strokes: [Frozen<Stroke>], start: [Frozen<Stroke>]) -> Bool {
+  start.size <= strokes.size and strokes[..start.size] == start
+}
+
+// How many strokes two packets have in common before they first differ.
+pub fn count_shared(a: [Frozen<Stroke>], b: [Frozen<Stroke>]) -> Size {
+  claim result <= min(a.size, b.size) and a[..result] == b[..result]
+  claim result == min(a.size, b.size) or a[result] != b[result]
+
+  most = min(a.size, b.size)
+  for i in 0..most {
+    if a[i] != b[i] { return i }
+  }
+
+  most
+}
