@@ -6,6 +6,7 @@ from browser import Browser, expect_soon, serve_site
 
 nothing_sown = "Contents: six relatives. Towels included."
 couldnt_save = "be saved on this device."
+unreadable = "Your last packet could not be read."
 
 
 def put_up_largest_word(browser):
@@ -43,8 +44,32 @@ def dig_up_more_than_was_kept(browser):
     expect_soon("After another reload", browser.sowings, f"{kept} sowings")
 
 
-address = serve_site()
-for case in [dig_up_more_than_was_kept]:
+def draw_after_damage(browser, sowings):
+    put_up_largest_word(browser)
+    for _ in range(sowings):
+        sow_word(browser)
+    key = "stet-account/:unsent/packet"
+    length = browser.run(f"(localStorage['{key}'] = localStorage['{key}'].slice(0, -20)).length")
+    browser.reload()
+    expect_soon("The notice", lambda: browser.shows(unreadable), True)
+    expect_soon("The fresh packet", browser.tally, nothing_sown)
+
+    browser.tap()
+    expect_soon("After a tap", browser.sowings, "1 sowing")
+    expect_soon("A warning", lambda: browser.shows(couldnt_save), False, seconds=0)
+    browser.reload()
+    expect_soon("The next visit", browser.tally, "1 sowing · 24 pints of hot water · 0 cases of frost")
+    expect_soon("Its notice", lambda: browser.shows(unreadable), False, seconds=0)
+    expect_soon("Set aside", lambda: browser.run(f"localStorage['{key}.unread']?.length"), length)
+
+
+def in_new_browser(case, *args):
     with TemporaryDirectory(ignore_cleanup_errors=True) as profile, Browser(profile) as browser:
         browser.visit(address)
-        case(browser)
+        case(browser, *args)
+
+
+address = serve_site()
+in_new_browser(dig_up_more_than_was_kept)
+in_new_browser(draw_after_damage, 80)
+in_new_browser(draw_after_damage, 143)
