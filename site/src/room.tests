@@ -1,7 +1,7 @@
 // What's kept when the browser has little room.
 import json
 import random
-import test_tabs { BrowserTab }
+import test_tabs { BrowserTab, TabStorageArea }
 import ./hands { hold_still, open_packet, sow_border, sow_posy, tally_shown }
 import ./rules/packet { Packet }
 import ./rules/samples { border_with_pauses, packet_of }
@@ -116,4 +116,55 @@ test "digging up keeps an earlier version's packet, though there's no room for t
   expect tally_shown(tab) == nothing_sown
   tab.click("Undo")
   expect tally_shown(tab) == "3 sowings · 72 pints of hot water · 0 cases of frost"
+}
+
+const unreadable_notice = "Your last packet could not be read. This is a fresh one."
+
+test "text that can't be read never takes the room that a new picture needs" {
+  set_time_limit(3m)
+  (area, key) = each(
+    (TabStorageArea.unsent, "packet"),
+    (:unsent, "packet.unread"),
+    (:local, "packet"),
+    (:local, "packet.unread"),
+  )
+  size = each(3000, 7000, 12200)
+  tab = open_with_room_for(12000)
+  tab.store(area, key, "?".repeat(size), is_heard: false)
+  tab.reload()
+  expect tab.is_visible(unreadable_notice) == (key == "packet")
+  for borders in 1..=3 {
+    sow_border(tab, 100.0 * F64(borders))
+    expect not tab.is_visible(warning) and kept(tab).strokes.size == borders
+
+    // It's set aside for as long as there's room.
+    aside = tab.stored(area, if area == :unsent { "packet.unread" } else { key })
+    expect aside?.size == if size + 3700 * borders < 12000 { some(size) } else { none }
+  }
+
+  tab.reload()
+  expect sowings_shown(tab) == 3 and not tab.is_visible(unreadable_notice)
+}
+
+test "an open tab keeps its picture over a large one that has become unreadable" {
+  set_time_limit(2m)
+  is_heard = each(true, false)
+  (tab, other) = (open_with_room_for(12000), open_packet())
+  for y in [100.0, 200.0] { sow_border(tab, y) }
+  tab.store(:unsent, "packet", "?".repeat(7000), is_heard: is_heard)
+  sow_posy(tab)
+  expect not tab.is_visible(warning) and sowings_shown(other) == 3
+  tab.reload()
+  expect sowings_shown(tab) == 3
+}
+
+test "text that can't be read stays where it is if nothing can be kept in its place" {
+  is_refused = each(true, false)
+  tab = open_with_room_for(2000)
+  tab.store(:unsent, "packet", "?".repeat(1500), is_heard: false)
+  tab.reload()
+  tab.set_storage_full(is_refused)
+  sow_border(tab, 100.0)
+  expect tab.is_visible(warning) and tab.stored(:unsent, "packet")?.size == 1500
+  expect tab.stored(:unsent, "packet.unread") is none
 }
