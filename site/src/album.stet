@@ -51,11 +51,25 @@ fn change(make_change: fn(edit Draft)) {
   if @saved.has_failed { save_in_little_room() }
 }
 
+// Whatever can't be read makes way, and so does an earlier version's packet for its own copy.
 fn save_in_little_room() {
-  // There may be no room for a second copy of the earlier version's packet.
-  earlier = if Storage.get(:unsent, "packet") is none { take_out(:local, "packet") } else { none }
-  save_what_fits()
-  if earlier is some(it) { it.put_back() }
+  can_earlier_go = @kept_earlier.is_unreadable or Storage.get(:unsent, "packet") is none
+  leftovers = [
+    take_out(:unsent, "packet.unread"),
+    take_out(:local, "packet.unread"),
+    if can_earlier_go { take_out(:local, "packet") } else { none },
+  ].filter_map(it => it)
+  unreadable = if @saved.is_unreadable { take_out(:unsent, "packet") } else { none }
+
+  has_made_room = not leftovers.is_empty() or unreadable is not none
+  if not (has_made_room and save_with(@packet.dug_up.size)) { save_what_fits() }
+
+  // The slot will have set aside what was left of the unreadable text, which is nothing.
+  if unreadable is not none { _ = Storage.set(:unsent, "packet.unread", none) }
+  for leftover in leftovers { leftover.put_back() }
+  if unreadable is some(it) {
+    if @saved.has_failed { it.put_back() } else { it.put_under("packet.unread") }
+  }
 }
 
 fn save_what_fits() {

@@ -9,7 +9,9 @@ pub fn take_out(area: StorageArea, key: Str) -> Leftover? {
   if Storage.set(area, key, "") { Leftover { area, key, text } } else { none }
 }
 
+pub fn Leftover.put_back(self) { @put_under(@key) }
+
 // It's gone for good if its room has been taken.
-pub fn Leftover.put_back(self) {
-  if not Storage.set(@area, @key, @text) { _ = Storage.set(@area, @key, none) }
+pub fn Leftover.put_under(self, key: Str) {
+  if not Storage.set(@area, key, @text) { _ = Storage.set(@area, key, none) }
 }

@@ -148,9 +148,12 @@ test "text that can't be read never takes the room that a new picture needs" {
 
 test "an open tab keeps its picture over a large one that has become unreadable" {
   set_time_limit(2m)
-  is_heard = each(true, false)
+  (is_heard, has_failed) = (each(true, false), each(true, false))
   (tab, other) = (open_with_room_for(12000), open_packet())
-  for y in [100.0, 200.0] { sow_border(tab, y) }
+  sow_border(tab, 100.0)
+  tab.set_storage_full(has_failed)
+  sow_border(tab, 200.0)
+  tab.set_storage_full(false)
   tab.store(:unsent, "packet", "?".repeat(7000), is_heard: is_heard)
   sow_posy(tab)
   expect not tab.is_visible(warning) and sowings_shown(other) == 3
