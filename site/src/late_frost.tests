@@ -3,11 +3,14 @@ import json
 import math { tau }
 import test_tabs { BrowserTab, css, wait }
 import ./hands {
-  advice_shown, color_in_bed, is_blue, move_to, open_packet, picture_shown, press_at, tally_shown,
+  advice_shown, color_in_bed, go_forward, is_blue, move_to, open_packet, picture_shown, press_at,
+  shares_shown, tally_shown,
 }
+import ./rules/figures { Placing, put_up }
 import ./rules/point { Point }
 import ./rules/samples { line_through, packet_of }
 import ./rules/stroke { Spacing }
+import ./rules/word { spelled }
 
 with test_tabs
 
@@ -89,4 +92,51 @@ test "a kept packet reports frost exactly when there's ice to see, whatever bloo
         .ends_with(if shows_ice { "1 case of frost" } else { "0 cases of frost" })
     }
   }
+}
+
+// Wreath's faces are the largest, and a word's twigs are trimmed.
+fn open_with_word(word: Str, size: Int) -> BrowserTab {
+  tab = open_packet()
+  tab.resize(1600, 1074)
+  for button in ["Wreath", "Word"] { tab.click(button) }
+  tab.type("Your word", word)
+  tab.type("Size", "{size}")
+  tab
+}
+
+// How many of 169 spots round this place are blue.
+fn blue_spots_near(tab: BrowserTab, at: Point) -> Int {
+  List
+    .filled_by(169, i => at + Point(F64(i % 13 - 6), F64(i / 13 - 6)) * 9.0)
+    .count(spot => is_blue(color_in_bed(tab, spot.x, spot.y)))
+}
+
+test "emptying the tank just short of a word's end shows frost beside the last face" {
+  set_time_limit(3m)
+  (word, size, steps_short) = each(
+    ("BIRTHDAY", 75, 0),
+    ("BIRTHDAY", 75, 1),
+    ("BIRTHDAY", 75, 2),
+    ("HELLO", 25, 1),
+    ("HELLO", 25, 2),
+    ("HELLO", 25, 3),
+  )
+  wire = put_up(spelled(word), Placing { size })
+  tab = open_with_word(word, size)
+  press_at(tab, 400.0, 300.0)
+  go_forward(tab, wire.step_length * (F64(wire.steps.size - 1 - steps_short) + 0.5))
+  wait(5s)
+  tab.pointer_up()
+  if steps_short > 0 { tab.click("Finish") }
+  (headline, cases) = if steps_short > 0 {
+    ("Late frost. Bring Uncle in sooner.", "1 case")
+  } else {
+    ("No frost, but keep an eye on Uncle.", "0 cases")
+  }
+
+  expect shares_shown(tab) == "4 4 4 4 4 220" and advice_shown(tab)[0] == headline
+  expect tally_shown(tab) == "1 sowing · 240 pints of hot water · {cases} of frost"
+  end = wire.steps[wire.steps.size - 1]
+  blue = blue_spots_near(tab, Point(F64(end.x), F64(end.y)))
+  expect if steps_short > 0 { blue >= 2 } else { blue == 0 }
 }
