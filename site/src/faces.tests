@@ -2,13 +2,13 @@
 import math { tau }
 import test_tabs { BrowserTab, TestColor, wait }
 import ./bitmap { Bitmap }
-import ./hands { color_in_bed, move_to, open_packet, press_at, put_in_packet }
+import ./hands { color_in_bed, move_to, press_at, put_in_packet }
 import ./rules/family { Relative }
 import ./rules/growth { Plant, grow }
 import ./rules/point { Point }
 import ./rules/samples { line_through, queue_from }
 import ./rules/stroke { Spacing, Stroke }
-import ./screen { Screenshots, packet_shown }
+import ./screen { Screenshots, open_at_full_size, packet_shown }
 
 with test_tabs
 with Screenshots = process("screenshots.py")
@@ -85,13 +85,6 @@ fn faces_shown(tab: BrowserTab, stroke: Stroke) -> Map<Relative, List<TestColor>
 
 fn count_unlike(a: [TestColor], b: [TestColor]) -> Int {
   List.filled_by(a.size, i => i).count(i => a[i] != b[i])
-}
-
-// A pixel is then one of the packet's own units.
-fn open_at_full_size() -> BrowserTab {
-  tab = open_packet()
-  tab.resize(1600, 1074)
-  tab
 }
 
 test "everyone has the same face at every temperature, and at every place in the queue" {

@@ -63,6 +63,8 @@ view Bed() {
 
 // A browser sends a tap's click to whatever is under the finger by the time it lifts, which may be
 // Finish. So a touch on the bed is kept from becoming a tap, and this does the part that's wanted.
-fn take_focus() { document.element("div#bed").focus(focus_visible: false, prevent_scroll: true) }
+fn take_focus() {
+  document.element("div#bed").focus(focus_visible: false, prevent_scroll: true)
+}
 
 fn in_bed(event: PointerEvent) -> Point { Point(event.x, event.y) * (bed_size.x / event.width) }

@@ -15,6 +15,13 @@ pub fn open_at_print_size() -> BrowserTab {
   tab
 }
 
+// A pixel is then one of the packet's own units.
+pub fn open_at_full_size() -> BrowserTab {
+  tab = open_packet()
+  tab.resize(1600, 1074)
+  tab
+}
+
 pub fn packet_shown(tab: BrowserTab) -> Bitmap {
   tab.screenshot(Screenshots.free_name())
   whole = read_png(Screenshots.collect())

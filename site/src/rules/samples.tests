@@ -111,3 +111,10 @@ pub fn watered(wire: Wire, pauses: [Int], spacing: Spacing = :border) -> Stroke 
 
   watering.finished()
 }
+
+// Empties the tank so many steps before the end of the line.
+pub fn running_dry(take stroke: Stroke, cold_steps: Int) -> Stroke {
+  last_warm = stroke.steps.size - 1 - cold_steps
+  stroke.steps[last_warm].water = 240
+  stroke
+}
