@@ -1,8 +1,8 @@
 // Frost is reported for a stroke exactly when it can be plainly seen. These count its pixels.
 import random
-import test_tabs { BrowserTab }
+import test_tabs { BrowserTab, TestColor }
 import ./bitmap { Bitmap, read_png }
-import ./hands { open_packet, put_in_packet, tally_shown }
+import ./hands { is_blue, open_packet, put_in_packet, tally_shown }
 import ./picture_file { saved_picture }
 import ./rules/figures { Placing, frame, put_up, ring }
 import ./rules/samples { line_through, queue_from, running_dry, watered }
@@ -16,23 +16,26 @@ with Screenshots = process("screenshots.py")
 // That's a patch 12 units square. A head is about 40 across.
 const plainly_seen = 144
 
-// The area of the picture that has just the color of bark or of ice, which tepid leaves never have.
-fn area_of_frost(packet: Bitmap) -> Int {
+// Tepid leaves are blue too, but they never have just the color of bark or of ice.
+fn is_bark_or_ice(color: TestColor) -> Bool {
+  (color.r, color.g, color.b) is (95, 140, 207) | (207, 255, 255)
+}
+
+fn area_of(packet: Bitmap, is_frost: fn(TestColor) -> Bool) -> Int {
   zoom = packet.width / 900
-  bed = packet.crop(40 * zoom, 206 * zoom, 820 * zoom, 620 * zoom)
   var count = 0
-  for row in bed.rows {
-    for pixel in row.chunks(3) {
-      if pixel is [95, 140, 207] | [207, 255, 255] { count += 1 }
+  for y in 206 * zoom..826 * zoom {
+    for x in 40 * zoom..860 * zoom {
+      if is_frost(packet.color(x, y)) { count += 1 }
     }
   }
 
   count / (zoom * zoom)
 }
 
-fn expect_frost_as_reported(tab: BrowserTab, what: Str, stroke: Stroke) {
+fn expect_as_reported(tab: BrowserTab, what: Str, stroke: Stroke, is_frost: fn(TestColor) -> Bool) {
   put_in_packet(tab, [stroke])
-  area = area_of_frost(packet_shown(tab))
+  area = area_of(packet_shown(tab), is_frost)
   is_reported = not tally_shown(tab).ends_with("0 cases of frost")
   is_right = if is_reported { area >= plainly_seen } else { area <= 10 }
   complaint = if is_right { "" } else { "{what} shows {area}" }
@@ -54,7 +57,7 @@ test "any word shows its late frost, however short, at any size and spacing" {
       stroke.queue = queue_from(dice.below(6))
       stroke.steps[0].water = [0, 0, 150, 215][dice.below(4)]
       what = "{word} at {size} with {cold_steps} cold steps"
-      expect_frost_as_reported(tab, what, running_dry(stroke, cold_steps))
+      expect_as_reported(tab, what, running_dry(stroke, cold_steps), is_bark_or_ice)
     }
   }
 }
@@ -65,17 +68,15 @@ test "so do the smallest ring and frame, and a line that ends behind its own fac
   tab = open_at_full_size()
   scribble =
     line_through(List.filled_by(60, i => (400.0 + 30.0 * F64(i % 2), 300.0, 0)), spacing: spacing)
-  for (what, stroke) in [
+  for (name, stroke) in [
     ("A ring", watered(put_up(ring(), Placing { size: 0 }), [], spacing: spacing)),
     ("A frame", watered(put_up(frame(), Placing { size: 0 }), [], spacing: spacing)),
     ("A scribble", scribble),
   ] {
     for cold_steps in [0, 1, 4, 40] {
-      expect_frost_as_reported(
-        tab,
-        "{what} with {cold_steps} cold steps",
-        running_dry(stroke, cold_steps),
-      )
+      // None of these is tepid, and a thin twig has few pixels of its own exact color.
+      what = "{name} with {cold_steps} cold steps"
+      expect_as_reported(tab, what, running_dry(stroke, cold_steps), is_blue)
     }
   }
 }
@@ -85,5 +86,5 @@ test "the saved picture shows one cold step too" {
   stroke = watered(put_up(spelled("BIRTHDAY"), Placing {}), [], spacing: :wreath)
   tab = open_packet()
   put_in_packet(tab, [running_dry(stroke, 1)])
-  expect area_of_frost(read_png(saved_picture(tab))) >= plainly_seen
+  expect area_of(read_png(saved_picture(tab)), is_bark_or_ice) >= plainly_seen
 }

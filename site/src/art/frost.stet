@@ -1,8 +1,9 @@
 // What comes up in cold water. There isn't a curve in any of it.
 import math { pi }
 import ../rules/growth { Node, Plant }
+import ../rules/crystal { Crystal, crystal_radius }
 import ../rules/point { Point }
-import ./brush { Brush, scatter, side }
+import ./brush { Brush, path_through, scatter, side }
 import ./foliage { path_along, stalk_of }
 import ./ink { Pen }
 import ./leaves { draw_leaf }
@@ -18,6 +19,18 @@ pub fn draw_twigs(pen: Pen, plant: Plant) { draw_joints(pen, plant, joints_of(pl
 pub fn draw_frozen_tip(pen: Pen, plant: Plant) {
   joints = joints_of(plant)
   draw_joints(pen, plant, joints, max(joints.size - joints_in_tip, 0))
+}
+
+// A star of ice, on a spur from the tip of the stem.
+pub fn draw_crystal(pen: Pen, crystal: Crystal, scale: F64) {
+  brush = Brush.dip(pen, 1.0)
+  brush.tube(path_through([crystal.root, crystal.at]), bark, 3.4 * scale)
+  brush.part(crystal.at, (crystal.at - crystal.root).angle(), crystal_radius, () => {
+    brush.whorl(6, 100.0, () => {
+      brush.shape("M0 0L55-31L100 0L55 31Z", ice)
+      brush.wash("M0 0L100 0L55 31Z", bark)
+    })
+  })
 }
 
 fn draw_joints(pen: Pen, plant: Plant, joints: [Node], from: Size) {

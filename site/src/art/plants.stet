@@ -3,6 +3,7 @@ import browser
 import math { pi }
 import ../rules/family { Relative, family_size }
 import ../rules/growth { Plant, grow }
+import ../rules/crystal { crystal_for }
 import ../rules/scene { Scene }
 import ../rules/stroke { Stroke }
 import ./blooms { draw_bloom, draw_collar }
@@ -10,7 +11,7 @@ import ./brush { Brush }
 import ./cel { overlay }
 import ./faces { draw_body, draw_face }
 import ./foliage { draw_stem }
-import ./frost { draw_frozen_bloom, draw_frozen_tip, draw_twigs }
+import ./frost { draw_crystal, draw_frozen_bloom, draw_frozen_tip, draw_twigs }
 import ./ink { Pen }
 import ./paper { in_bed }
 import ./plumbing { draw_bather }
@@ -29,6 +30,7 @@ pub fn draw_stroke(pen: Pen, stroke: Stroke) {
 
   claim before draw_plant { draw_face never called }
   claim before draw_frozen_tip { draw_face never called }
+  claim before draw_crystal { draw_face never called }
 
   plants = grow(stroke)
   in_bed(pen, () => {
@@ -43,6 +45,7 @@ pub fn draw_under_way(pen: Pen, scene: Scene, cels: Map<Relative, HTMLCanvasElem
   claim every plant in scene.plants { draw_face(_, plant.relative, plant.face, plant.scale) called }
   claim before overlay { draw_face never called }
   claim before draw_frozen_tip { draw_face never called }
+  claim before draw_crystal { draw_face never called }
   claim before draw_body { draw_face never called }
 
   in_bed(pen, () => {
@@ -60,6 +63,7 @@ fn stack_plants(pen: Pen, plants: [Plant], draw: fn(Plant)) {
   // reports it, so its tip pokes through any blooms that would hide it.
   if plants.get(family_size - 1) is some(last) and last.condition != :frozen {
     draw_frozen_tip(pen, last)
+    if crystal_for(plants) is some(it) { draw_crystal(pen, it, last.scale) }
   }
 }
 

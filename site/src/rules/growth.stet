@@ -122,7 +122,7 @@ pub spec fn lies_along(node: Node, step: Step) -> Bool {
     and identical(node.wire_to, step.wire_to.map(to => Point(F64(to.x), F64(to.y))))
 }
 
-spec fn has_room(face: Point, others: [Plant], scale: F64) -> Bool {
+pub spec fn has_room(face: Point, others: [Plant], scale: F64) -> Bool {
   room = face_room * scale
   room <= face.x <= F64(bed_width) - room
     and room <= face.y <= F64(bed_height) - room
@@ -142,7 +142,8 @@ fn grow_one(stroke: Stroke, turn: Turn, hot: Int, ahead: [Plant]) -> Plant {
   warmth = warmth_by_step(stroke, turn)
   is_on_line = turn.from < turn.to
   neck = position(stroke, bloom_step(turn, warmth))
-  face = find_room(if is_on_line { neck } else { place_in_posy(stroke, ahead) }, ahead, scale)
+  wanted = if is_on_line { neck } else { place_in_posy(stroke, ahead) }
+  face = find_room(wanted, ahead, scale) else panic("five faces can't fill the bed")
   stem = if is_on_line {
     stem_on_line(stroke, turn, warmth, hot)
   } else {
@@ -282,16 +283,19 @@ fn sprig(from: Point, to: Point, chill: F64, host: Plant) -> List<Node> {
   (on_the_way + [to]).map(at => Node { at, heading: span.angle(), vigor: 0.0, chill })
 }
 
-// The nearest place to `wanted` where a face is inside the bed, and hides none of those ahead.
-fn find_room(wanted: Point, ahead: [Plant], scale: F64) -> Point {
+// The nearest place to `wanted` that has room for a face, and isn't left of `leftmost`.
+pub fn find_room(wanted: Point, ahead: [Plant], scale: F64, leftmost: F64 = 0.0) -> Point? {
+  claim if result is some(at) { has_room(at, ahead, scale) }
+
   room = face_room * scale
   for distance in 0..bed_height by 3 {
     for direction in 0..16 {
       at = wanted + Point.polar(F64(direction) * tau / 16.0, F64(distance))
       is_inside = room <= at.x <= F64(bed_width) - room and room <= at.y <= F64(bed_height) - room
-      if is_inside and ahead.all(plant => (plant.face - at).length() >= 2.0 * room) { return at }
+      if not is_inside or at.x < leftmost { continue }
+      if ahead.all(plant => (plant.face - at).length() >= 2.0 * room) { return at }
     }
   }
 
-  panic("five faces can't fill the bed")
+  none
 }

@@ -105,6 +105,23 @@ pub fn has_late_frost(turns: [Turn]) -> Bool {
   turns.all(turn => turn.pints > 0) and turns.any(turn => turn.cold_from < turn.to)
 }
 
+// A cold step leaves nothing for the next bather, so only the last can have a late frost.
+pub proof fn late_frost_is_in_the_last_turn(stroke: Stroke) {
+  spec turns = turns_of(stroke)
+  spec last = turns[family_size - 1]
+  claim has_late_frost(turns) == (last.pints > 0 and last.cold_from < last.to)
+
+  prove every i in 0..family_size - 1 {
+    turns[i].cold_from == turns[i].to or turns[i + 1].pints == 0
+  } by {
+    spec turn = turns[i]
+    if turn.cold_from < turn.to {
+      prove run_before(stroke, turn.from, turn.to - 1) >= full_tank - pints_used(turns[..i])
+      prove turn.pints == full_tank - pints_used(turns[..i])
+    }
+  }
+}
+
 // The place in the queue of whoever is under the shower at the end of the line.
 pub fn current_place(stroke: Stroke) -> Size {
   // The one who's shown under the water is the one who's using it.

@@ -1,6 +1,7 @@
+import ./crystal { crystal_for }
 import ./figures { Placing, expect_even_steps, put_up }
 import ./growth { grow }
-import ./samples { watered }
+import ./samples { running_dry, watered }
 import ./stroke { Spacing }
 
 const alphabet = "ABCDEFGHIJKLMNOPQRSTUVWXYZ0123456789"
@@ -93,4 +94,33 @@ test "the smallest I has six stems, and six faces on them" {
   plants = grow(watered(put_up(spelled("I"), Placing { size: 0 }), [], spacing: each(Spacing.all)))
   expect plants.map(plant => plant.stem.size >= 10) == [true; 6]
   expect plants.all(plant => (plant.face - plant.neck).length() < 20.0 * plant.scale)
+}
+
+test "one cold step on any word has a crystal, which is out of the gaps between letters" (
+  picks: Picks,
+  placing: Placing,
+  spacing: Spacing,
+) {
+  word = word_from(picks)
+  wire = put_up(spelled(word), placing)
+  stroke = watered(wire, [], spacing: spacing)
+  expect crystal_for(grow(running_dry(stroke, 0))) is none
+  found = crystal_for(grow(running_dry(stroke, 1))) else panic("there's a late frost")
+  if word.size > 1 {
+    last_letter = wire.bends[wire.bends.size - spelled(word[word.size - 1..]).bends.size..]
+    expect last_letter.any(bend => bend.any(point => point.x - 1.0 <= found.at.x))
+  }
+}
+
+test "a crystal gets out from a lone letter that's crowded into a corner" {
+  set_time_limit(2m)
+  (across, down) = (each(0, 97, 100), each(0, 100))
+  for letter in alphabet.chars {
+    wire = put_up(spelled(word_of("{letter}")), Placing { size: 0, across, down })
+    plants = grow(running_dry(watered(wire, [], spacing: :wreath), 1))
+    found = crystal_for(plants) else panic("there's a late frost")
+
+    // At worst it has to pass three faces, which are 55 apart.
+    expect (found.at - found.root).length() <= 165.0
+  }
 }
