@@ -82,6 +82,15 @@ test "what was dug up outlasts fresh sowing while there's room for both" {
   expect tally_shown(tab) == "3 sowings · 72 pints of hot water · 0 cases of frost"
 }
 
+test "a fresh stroke that's just like a dug-up one doesn't bring back a part of that packet" {
+  set_time_limit(2m)
+  tab = open_with_room_for(3 * 3800 + 500)
+  for _ in 0..4 { sow_border(tab, 100.0) }
+  dig_up(tab)
+  for _ in 0..2 { sow_border(tab, 100.0) }
+  expect (kept(tab).strokes.size, kept(tab).dug_up.size) == (2, 0)
+}
+
 test "a tab that has run out of room doesn't lose another tab's stroke by digging up" {
   set_time_limit(2m)
   (first, second) = (open_with_room_for(3800 + 500), open_packet())
