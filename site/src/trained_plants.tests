@@ -41,5 +41,5 @@ test "a short late frost shows in front of the bloom beside it" {
   stroke.steps[stroke.steps.size - 7].water = 240
   tab = open_packet()
   put_in_packet(tab, [stroke])
-  expect is_blue(color_in_bed(tab, 36.0, 38.0))
+  expect is_blue(color_in_bed(tab, 55.0, 43.0))  // It's a twig, just clear of the crystal.
 }
