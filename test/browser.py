@@ -137,9 +137,15 @@ class Browser:
         self.call("Input.dispatchMouseEvent", type=kind, button="left", clickCount=1,
                   x=bed["x"] + x * zoom, y=bed["y"] + y * zoom)
 
+    # No frame comes between the press and the lift, so no water runs, however busy the machine is.
     def tap(self):
-        self.mouse("mousePressed", 400, 300)
-        self.mouse("mouseReleased", 400, 300)
+        self.run("""{
+          const bed = document.querySelector('#bed'), { x, y } = bed.getBoundingClientRect()
+          const pointer = { bubbles: true, pointerId: 1, clientX: x + 200, clientY: y + 200 }
+          for (const name of ['pointerdown', 'pointerup']) {
+            bed.dispatchEvent(new PointerEvent(name, pointer))
+          }
+        }""")
 
     def sow_border(self, y):
         self.mouse("mousePressed", 30, y)

@@ -46,10 +46,14 @@ def dig_up_more_than_was_kept(browser):
 
 def draw_after_damage(browser, sowings):
     put_up_largest_word(browser)
-    for _ in range(sowings):
-        sow_word(browser)
+    sow_word(browser)
     key = "stet-account/:unsent/packet"
-    length = browser.run(f"(localStorage['{key}'] = localStorage['{key}'].slice(0, -20)).length")
+    length = browser.run(f"""{{
+      const packet = JSON.parse(localStorage['{key}'])
+      packet.strokes = Array({sowings}).fill(packet.strokes[0])
+      localStorage['{key}'] = JSON.stringify(packet).slice(0, -20)
+      localStorage['{key}'].length
+    }}""")
     browser.reload()
     expect_soon("The notice", lambda: browser.shows(unreadable), True)
     expect_soon("The fresh packet", browser.tally, nothing_sown)
