@@ -30,7 +30,10 @@ pub fn Packet.dug_up_strokes_in(self, kept: Packet) -> Size {
   claim begins_with(kept.strokes, @dug_up[..result]) or begins_with(kept.dug_up, @dug_up[..result])
 
   // Saving that many loses none that had been kept.
-  claim if @strokes.is_empty() and begins_with(@dug_up, kept.strokes) { begins_with(@dug_up[..result], kept.strokes) }
+  claim if @strokes.is_empty() and begins_with(@dug_up, kept.strokes) {
+    begins_with(@dug_up[..result], kept.strokes)
+  }
+
   claim if begins_with(@dug_up, kept.dug_up) { begins_with(@dug_up[..result], kept.dug_up) }
 
   // A fresh picture may begin just as the dug-up one did.
