@@ -194,6 +194,18 @@ test "it's the latest digging up that's kept" {
   expect tallies_after(tab, "Undo", 1) == ["3 sowings · 72 pints of hot water · 0 cases of frost"]
 }
 
+test "once the latest digging up is undone, it's the one before that's kept" {
+  tab = open_packet()
+  hold_still(tab, 1s)
+  tab.click("Dig it all up")
+  sow_posy(tab)
+  for button in ["Dig it all up", "Undo"] { tab.click(button) }
+  tab.reload()
+  expect tally_shown(tab) == "1 sowing · 24 pints of hot water · 0 cases of frost"
+  expect tallies_after(tab, "Undo", 2)
+    == [nothing_sown, "1 sowing · 74 pints of hot water · 0 cases of frost"]
+}
+
 test "a digging up is still kept after another tab has drawn" {
   (first, second) = (open_packet(), open_packet())
   sow_border(first, 300.0, pause: 5s)

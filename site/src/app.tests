@@ -111,3 +111,16 @@ test "frost that has been dug up doesn't count" {
   expect tally_shown(tab) == "1 sowing · 74 pints of hot water · 0 cases of frost"
   expect advice_shown(tab)[0] == "No frost, but keep an eye on Grandmother."
 }
+
+test "a note gets firmer once it's a habit, and softens again when that's undone" {
+  set_time_limit(2m)
+  tab = open_packet()
+  for _ in 0..5 { hold_still(tab, 5s) }
+  expect tally_shown(tab) == "5 sowings · 1,200 pints of hot water · 25 cases of frost"
+  expect advice_shown(tab)[1] == "Grandmother now holds up the wall."
+  for _ in 0..2 { tab.click("Undo") }
+  expect advice_shown(tab)[1] == "Grandmother now holds up the wall."
+  tab.click("Undo")
+  expect advice_shown(tab)[1] == "Grandmother should not be hurried."
+  expect tally_shown(tab) == "2 sowings · 480 pints of hot water · 10 cases of frost"
+}

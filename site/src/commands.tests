@@ -1,7 +1,7 @@
 import test_tabs { BrowserTab, TestColor, css, wait }
 import ./hands {
   advice_shown, color_in_bed, is_painted, move_to, open_packet, picture_shown, press_at, sow_border,
-  tally_shown,
+  sow_posy, tally_shown,
 }
 
 with test_tabs
@@ -112,4 +112,15 @@ test "no button but Undo takes away a stroke that's under way" {
       == (label, "2 sowings · 48 pints of hot water · 0 cases of frost")
     tab.click("Undo")
   }
+}
+
+test "between strokes, holding Ctrl+Z goes on undoing, and Ctrl+Y is Redo" {
+  tab = open_packet()
+  for _ in 0..3 { sow_posy(tab) }
+  for key in ["ctrl", "z"] { tab.key_down(key) }
+  tab.key_repeat("z")
+  for key in ["z", "ctrl"] { tab.key_up(key) }
+  expect tally_shown(tab) == "1 sowing · 24 pints of hot water · 0 cases of frost"
+  tab.press("ctrl+y")
+  expect tally_shown(tab) == "2 sowings · 48 pints of hot water · 0 cases of frost"
 }

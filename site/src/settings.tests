@@ -1,5 +1,7 @@
 import test_tabs { BrowserTab, css, role, wait }
-import ./hands { advice_shown, open_packet, picture_shown, queue_shown, sow_posy }
+import ./hands {
+  advice_shown, move_to, open_packet, picture_shown, press_at, queue_shown, sow_posy, tank_shown,
+}
 
 with test_tabs
 
@@ -95,4 +97,16 @@ test "they can still be chosen when the browser can't keep them" {
   expect settings_shown(tab) == (one_sent_back, "Wreath") and not has_notice(tab)
   sow_posy(tab)
   expect has_notice(tab)
+}
+
+test "a spacing that's chosen in the middle of a freehand stroke applies from the next" {
+  tab = open_packet()
+  press_at(tab, 100.0, 300.0)
+  tab.press_in("Wreath", "enter")
+  move_to(tab, 380.0, 300.0)
+  expect tank_shown(tab) == ["228 pints", "Hot. Mother is in."]
+  tab.pointer_up()
+  press_at(tab, 100.0, 300.0)
+  move_to(tab, 380.0, 300.0)
+  expect tank_shown(tab) == ["232 pints", "Hot. The Teenager is in."]
 }

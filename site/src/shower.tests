@@ -1,7 +1,7 @@
 import test_tabs { css, wait }
 import ./hands {
   color_in_bed, is_blue, is_green, is_painted, move_to, open_packet, press_at, sow_border,
-  tally_shown,
+  tally_shown, tank_shown,
 }
 
 with test_tabs
@@ -86,4 +86,12 @@ test "a stroke is sown once when the hose runs out, though the drag goes on" {
   expect is_painted(tab, 400.0, 100.0)
   tab.pointer_up()
   expect tally_shown(tab) == "1 sowing · 24 pints of hot water · 0 cases of frost"
+}
+
+test "the right button doesn't turn the shower on" {
+  tab = open_packet()
+  tab.click(each("None", "Ring"))
+  tab.right_click(css("#bed"))
+  expect tally_shown(tab) == "Contents: six relatives. Towels included." and tab.is_disabled("Undo")
+  expect tank_shown(tab) == ["240 pints", "Hot. The bathroom is free."]
 }

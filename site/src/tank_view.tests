@@ -1,5 +1,5 @@
 import test_tabs { BrowserTab, css, wait }
-import ./hands { hold_still, open_packet, tally_shown, tank_shown }
+import ./hands { advice_shown, hold_still, open_packet, press_at, tally_shown, tank_shown }
 
 with test_tabs
 
@@ -56,4 +56,19 @@ test "everything fits a screen of 1440 by 1000, with a complaint or in the middl
   hold_still(tab, 1s)
   expect_all_in_window(tab)
   expect tab.has_text(css("[aria-label=Trellis]"), "choose who goes in next")
+}
+
+test "the last pint is still hot, and goes to whoever is next" {
+  set_time_limit(2m)
+  tab = open_packet()
+  tab.set_frame_rate(10)
+  press_at(tab, 400.0, 300.0)
+  wait(4700ms)
+  expect tank_shown(tab) == ["1 pint", "Hot. Grandmother is in."]
+  tab.pointer_up()
+  wait(1s)  // The rest are rinsed.
+  expect tab.texts(css(".share"))
+    == ["239 pints", "1 pint", "0 pints", "0 pints", "0 pints", "0 pints"]
+  expect advice_shown(tab)[0] == "Do not sow Mother behind Grandmother."
+  expect tally_shown(tab) == "1 sowing · 240 pints of hot water · 4 cases of frost"
 }

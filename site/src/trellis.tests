@@ -62,3 +62,27 @@ test "the wire is behind the plants, outlasts every command but not a visit, and
   tab.reload()
   expect shape_shown(tab) == ["None"] and tab.count(css("#wire")) == 0
 }
+
+fn sliders_shown(tab: BrowserTab) -> List<Text> {
+  ["Size", "Across", "Down"].map(slider => tab.value(slider))
+}
+
+test "the shapes share the sliders, which outlast None as the word does, but not a visit" {
+  tab = open_packet()
+  tab.click("Word")
+  for (field, text) in [("Your word", "hi"), ("Size", "10"), ("Across", "100"), ("Down", "0")] {
+    tab.type(field, text)
+  }
+
+  for shape in ["Ring", "Frame"] {
+    tab.click(shape)
+    expect sliders_shown(tab) == ["10", "100", "0"]
+  }
+
+  for shape in ["None", "Word"] { tab.click(shape) }
+  expect sliders_shown(tab) == ["10", "100", "0"] and tab.value("Your word") == "hi"
+  tab.reload()
+  tab.click("Word")
+  expect sliders_shown(tab) == ["75", "50", "50"] and tab.value("Your word") == ""
+  expect tab.is_visible("Type a word.")
+}
