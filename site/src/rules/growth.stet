@@ -179,14 +179,12 @@ pub fn chill_at(hot: Int) -> F64 {
 // gap.
 pub fn position(stroke: Stroke, index: Int) -> Point {
   if stroke.trellis is not none {
-    on_wire = stroke.steps[index.clamp(0, stroke.steps.size - 1)]
-    return Point(F64(on_wire.x), F64(on_wire.y))
+    return stroke.steps[index.clamp(0, stroke.steps.size - 1)].point()
   }
 
   var total = Point {}
   for near in index - 1..=index + 1 {
-    step = stroke.steps[near.clamp(0, stroke.steps.size - 1)]
-    total += Point(F64(step.x), F64(step.y))
+    total += stroke.steps[near.clamp(0, stroke.steps.size - 1)].point()
   }
 
   total / 3.0
@@ -203,7 +201,7 @@ fn heading_at(stroke: Stroke, index: Int) -> F64 {
   if travel.length() == 0.0 { -pi / 2.0 } else { travel.angle() }
 }
 
-fn wire_end(step: Step) -> Point? { step.wire_to.map(to => Point(F64(to.x), F64(to.y))) }
+fn wire_end(step: Step) -> Point? { step.wire_to?.point() }
 
 fn stem_on_line(stroke: Stroke, turn: Turn, warmth: [Pints], hot: Int) -> List<Node> {
   claim result.size == warmth.size

@@ -16,7 +16,6 @@ pub fn scene_at(stroke: Stroke, place: Size) -> Scene {
   claim result.plants.size == place + 1 and result.turns == turns_of(stroke)[..place + 1]
 
   plants = grow(stroke)
-  tip = stroke.last_step()
   Scene {
     turns: turns_of(stroke)[..place + 1],
     plants: plants[..place + 1],
@@ -24,7 +23,7 @@ pub fn scene_at(stroke: Stroke, place: Size) -> Scene {
     target: if place > current_place(stroke) {
       plants[place].face
     } else {
-      Point(F64(tip.x), F64(tip.y))
+      stroke.last_step().point()
     },
   }
 }

@@ -2,6 +2,7 @@
 // nothing else, and everything that's drawn or advised is worked out from it.
 import json { Json }
 import ./family { Queue, family_size }
+import ./point { Point }
 import ./tank { Pints, full_tank }
 
 // The bed is the part of the packet that can be drawn on.
@@ -27,10 +28,14 @@ pub type BedY = Int where 0 <= it <= bed_height
 
 pub data Spot is Json { x: BedX, y: BedY }
 
+pub fn Spot.point(self) -> Point { Point(F64(@x), F64(@y)) }
+
 // `water` is what ran here, hot or cold. Past a tankful it makes no difference, and isn't counted.
 // On a trellis, a step is the short length of wire from here to `wire_to`. The next one begins
 // there too, unless there's a gap.
 pub data Step is Json { x: BedX, y: BedY, water: Pints = 0, wire_to: Spot? = none }
+
+pub fn Step.point(self) -> Point { Point(F64(@x), F64(@y)) }
 
 pub type Line = List<Step> where 1 <= it.size <= max_steps
 

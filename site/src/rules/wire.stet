@@ -34,10 +34,7 @@ pub fn Wire.new(bends: [Bend], trim_to: Int? = none) -> Wire {
 }
 
 // Where the turn at this place in the queue begins.
-pub fn Wire.start_of(self, place: Size) -> Point {
-  step = @steps[place * @trellis.steps_per_turn]
-  Point(F64(step.x), F64(step.y))
-}
+pub fn Wire.start_of(self, place: Size) -> Point { @steps[place * @trellis.steps_per_turn].point() }
 
 pub fn length_of(bend: Bend) -> F64 {
   var length = 0.0
