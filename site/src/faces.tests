@@ -4,7 +4,8 @@ import test_tabs { BrowserTab, TestColor, wait }
 import ./bitmap { Bitmap }
 import ./hands { color_in_bed, move_to, press_at, put_in_packet }
 import ./rules/family { Relative }
-import ./rules/growth { Plant, grow }
+import ./rules/growth { grow }
+import ./rules/plant { Plant }
 import ./rules/point { Point }
 import ./rules/samples { line_through, queue_from }
 import ./rules/stroke { Spacing, Stroke }

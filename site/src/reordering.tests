@@ -5,7 +5,8 @@ import ./hands {
   advice_shown, drag_to, go_forward, hold_still, open_with_trellis, picture_shown, press_at,
   queue_shown, shares_shown, tally_shown, tank_shown,
 }
-import ./rules/growth { Plant, grow }
+import ./rules/growth { grow }
+import ./rules/plant { Plant }
 import ./rules/packet { Packet }
 
 with test_tabs

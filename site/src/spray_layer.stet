@@ -6,7 +6,7 @@ import ./art/paper { bed_corner, bed_size, in_bed }
 import ./art/plants { draw_plant, draw_under_way }
 import ./art/plumbing { Fixture, draw_aim, draw_fixture, draw_water }
 import ./rules/family { Relative }
-import ./rules/growth { Plant }
+import ./rules/plant { Plant }
 import ./rules/point { Point }
 import ./rules/scene { Scene }
 import ./rules/tank { full_tank }

@@ -1,5 +1,6 @@
 // The stem that follows the line, for as far as the water was warm.
-import ../rules/growth { Node, Plant }
+import ../rules/plant { Plant }
+import ../rules/stem { Node }
 import ./brush { Brush, path_through, scatter, side }
 import ./ink { Pen }
 import ./leaves { draw_leaf }

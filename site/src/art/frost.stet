@@ -1,6 +1,7 @@
 // What comes up in cold water. There isn't a curve in any of it.
 import math { pi }
-import ../rules/growth { Node, Plant }
+import ../rules/plant { Plant }
+import ../rules/stem { Node }
 import ../rules/crystal { Crystal, crystal_radius }
 import ../rules/point { Point }
 import ./brush { Brush, path_through, scatter, side }

@@ -2,7 +2,8 @@
 import browser
 import math { pi }
 import ../rules/family { Relative, family_size }
-import ../rules/growth { Plant, grow }
+import ../rules/growth { grow }
+import ../rules/plant { Plant }
 import ../rules/crystal { crystal_for }
 import ../rules/scene { Scene }
 import ../rules/stroke { Stroke }

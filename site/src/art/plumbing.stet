@@ -2,7 +2,7 @@
 import browser
 import math { pi }
 import ../rules/family { Relative }
-import ../rules/growth { Plant }
+import ../rules/plant { Plant }
 import ../rules/point { Point }
 import ../rules/tank { full_tank }
 import ./brush { scatter }

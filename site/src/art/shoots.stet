@@ -1,6 +1,6 @@
 // The side shoots that turn a warm plant into a jungle. More of them unfurl as it gets warmer.
 import ../rules/family { Relative }
-import ../rules/growth { Plant }
+import ../rules/plant { Plant }
 import ../rules/point { Point }
 import ./blooms { draw_flower, golden_angle }
 import ./brush { Brush, path_through, scatter, side }

@@ -1,7 +1,7 @@
 // The steam that hangs over a bloom that's had too long in the shower.
 import browser
 import math { pi }
-import ../rules/growth { Plant }
+import ../rules/plant { Plant }
 import ../rules/point { Point }
 import ./brush { scatter }
 import ./ink { Pen }

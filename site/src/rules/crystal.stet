@@ -1,7 +1,9 @@
 // A late frost's twigs may be too few to notice, or lie behind the faces. So it also puts out a
 // crystal of ice, where nothing hides it.
+import ./elbow_room { find_room, has_room }
 import ./family { family_size }
-import ./growth { Plant, find_room, grow, has_room }
+import ./growth { grow }
+import ./plant { Plant }
 import ./point { Point }
 import ./stroke { Stroke }
 import ./turns { has_late_frost, late_frost_is_in_the_last_turn, turns_of }

@@ -1,6 +1,7 @@
 // One moment of a stroke: who's had their turn, who's under the water, and who's waiting.
 import ./family { Relative }
-import ./growth { Plant, grow }
+import ./growth { grow }
+import ./plant { Plant }
 import ./point { Point }
 import ./stroke { Stroke }
 import ./tank { full_tank }
