@@ -57,6 +57,9 @@ pub fn path_through(points: [Point]) -> Text {
   "M" + points.map(point => "{point.x} {point.y}").join("L")
 }
 
+// One path, which is broken between each run of points and the next.
+pub fn path_of(runs: [List<Point>]) -> Text { runs.map(run => path_through(run)).join("") }
+
 // A number from 0 to 1 that looks random, but is always the same for the same seed. Plants have to
 // come out the same each time that they're drawn.
 pub fn scatter(seed: Int) -> F64 {

@@ -1,7 +1,6 @@
 // The stem that follows the line, for as far as the water was warm.
 import ../rules/plant { Plant }
-import ../rules/stem { Node }
-import ./brush { Brush, path_through, scatter, side }
+import ./brush { Brush, path_of, scatter, side }
 import ./ink { Pen }
 import ./leaves { draw_leaf }
 
@@ -18,16 +17,6 @@ pub fn draw_stem(pen: Pen, plant: Plant) {
     brush.part(node.at, angle, size, () => draw_leaf(brush, plant.relative))
   }
 
-  path = path_along(living) + stalk_of(plant)
+  path = path_of(plant.runs_along(living) + plant.stalk())
   Brush.dip(pen, plant.chill).tube(path, stem_green, (2.6 + 4.0 * plant.vigor) * plant.scale)
-}
-
-pub fn path_along(nodes: [Node]) -> Text {
-  if nodes.all(node => node.wire_to is none) { return path_through(nodes.map(node => node.at)) }
-  nodes.filter_map(node => node.wire_to.map(to => path_through([node.at, to]))).join("")
-}
-
-// A face that's crowded off a wire gets no stalk, which might cross a gap.
-pub fn stalk_of(plant: Plant) -> Text {
-  if plant.trellis is none { path_through([plant.neck, plant.face]) } else { "" }
 }

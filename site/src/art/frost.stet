@@ -1,24 +1,21 @@
 // What comes up in cold water. There isn't a curve in any of it.
 import math { pi }
-import ../rules/plant { Plant }
-import ../rules/stem { Node }
 import ../rules/crystal { Crystal, crystal_radius }
+import ../rules/plant { Joint, Plant }
 import ../rules/point { Point }
-import ./brush { Brush, path_through, scatter, side }
-import ./foliage { path_along, stalk_of }
+import ./brush { Brush, path_of, path_through, scatter, side }
 import ./ink { Pen }
 import ./leaves { draw_leaf }
 
 const bark = 0x707070
 const ice = 0xf4f4f4
 
-const nodes_per_joint = 3
 const joints_in_tip = 4
 
-pub fn draw_twigs(pen: Pen, plant: Plant) { draw_joints(pen, plant, joints_of(plant), 0) }
+pub fn draw_twigs(pen: Pen, plant: Plant) { draw_joints(pen, plant, plant.joints(), 0) }
 
 pub fn draw_frozen_tip(pen: Pen, plant: Plant) {
-  joints = joints_of(plant)
+  joints = plant.joints()
   draw_joints(pen, plant, joints, max(joints.size - joints_in_tip, 0))
 }
 
@@ -34,11 +31,11 @@ pub fn draw_crystal(pen: Pen, crystal: Crystal, scale: F64) {
   })
 }
 
-fn draw_joints(pen: Pen, plant: Plant, joints: [Node], from: Size) {
+fn draw_joints(pen: Pen, plant: Plant, joints: [Joint], from: Size) {
   if joints.is_empty() { return }
   brush = Brush.dip(pen, 1.0)
   for i in from..joints.size {
-    joint = joints[i]
+    joint = joints[i].node
     size = plant.trimmed((22.0 + 14.0 * scatter(i)) * plant.scale)
     brush.part(
       joint.at,
@@ -49,28 +46,9 @@ fn draw_joints(pen: Pen, plant: Plant, joints: [Node], from: Size) {
     brush.part(joint.at, joint.heading + side(i) * pi / 3.0, size, () => draw_twig(brush))
   }
 
-  branch = path_along(
-    if plant.trellis is none {
-      joints[from..]
-    } else {
-      frozen_nodes(plant)[nodes_per_joint * from..]
-    }
-  )
+  branch = path_of(plant.runs_along(joints[from..].flat_map(joint => joint.branch)))
   brush.tube(branch, bark, 3.4 * plant.scale)
   brush.line(branch, ice, 0.9 * plant.scale)
-}
-
-fn frozen_nodes(plant: Plant) -> List<Node> { plant.stem.filter(node => node.is_frozen()) }
-
-// A frozen stem has twigs at every third node. It bends only there, unless it has a wire to follow.
-fn joints_of(plant: Plant) -> List<Node> {
-  if plant.trellis is not none {
-    return frozen_nodes(plant).chunks(nodes_per_joint).map(nodes => nodes[0])
-  }
-
-  first_frozen = plant.stem.find_where(node => node.is_frozen()) else return []
-  stem = plant.stem[max(first_frozen - 1, 0)..]
-  stem.chunks(nodes_per_joint).map(nodes => nodes[0]) + stem[stem.size - 1..]
 }
 
 fn draw_twig(brush: Brush) { brush.tube("M0 0H100M42 0l18-30M62 0l16 26", bark, 6.0) }
@@ -78,7 +56,7 @@ fn draw_twig(brush: Brush) { brush.tube("M0 0H100M42 0l18-30M62 0l16 26", bark, 
 // In place of a bloom, the face gets six spokes like a snowflake's. Each keeps one pinched leaf.
 pub fn draw_frozen_bloom(pen: Pen, plant: Plant) {
   brush = Brush.dip(pen, 1.0)
-  brush.tube(stalk_of(plant), bark, 3.4 * plant.scale)
+  brush.tube(path_of(plant.stalk()), bark, 3.4 * plant.scale)
   for spoke in 0..6 {
     brush.part(plant.face, (F64(spoke) + 0.5) * pi / 3.0, plant.bloom_radius(), () => {
       brush.tube("M0 0H110M72 0l20-24M72 0l20 24", bark, 6.0)

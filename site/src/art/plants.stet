@@ -88,7 +88,7 @@ pub fn draw_plant(pen: Pen, plant: Plant) {
 
   brush = Brush.dip(pen, plant.chill)
   brush.part(plant.face, -pi / 2.0, plant.bloom_radius(), () => {
-    if plant.trim_to() is none { draw_collar(brush, plant.relative) }
+    if plant.may_spread() { draw_collar(brush, plant.relative) }
     draw_bloom(brush, plant.relative)
   })
 

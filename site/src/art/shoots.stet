@@ -25,7 +25,7 @@ table habit_of(relative: Relative) -> Habit {
 const segments = 40
 
 pub fn draw_shoots(pen: Pen, plant: Plant) {
-  if plant.trim_to() is not none { return }  // They'd join one letter to the next.
+  if not plant.may_spread() { return }
   shoots = shoots_round_bloom(plant) + shoots_along_stem(plant)
   brush = Brush.dip(pen, plant.chill)
   for shoot in shoots { draw_greenery(brush, plant, shoot) }

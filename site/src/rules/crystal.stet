@@ -6,6 +6,7 @@ import ./growth { grow }
 import ./plant { Plant }
 import ./point { Point }
 import ./stroke { Stroke }
+import ./support { Support }
 import ./turns { has_late_frost, late_frost_is_in_the_last_turn, turns_of }
 
 // This fits in the room that the smallest face gets.
@@ -22,7 +23,7 @@ pub fn crystal_for(plants: [Plant]) -> Crystal? {
   tip = try last.stem.last()
   if last.condition == :frozen or not tip.is_frozen() { return none }
 
-  at = find_room(tip.at, plants, last.scale, leftmost: end_of_last_gap(plants, last.trim_to()))
+  at = find_room(tip.at, plants, last.scale, leftmost: end_of_last_gap(plants, last.support))
     else find_room(tip.at, plants, last.scale)
     else panic("six faces can't fill the bed")
   Crystal { root: tip.at, at }
@@ -30,11 +31,11 @@ pub fn crystal_for(plants: [Plant]) -> Crystal? {
 
 // Where a word's last letter begins, so that the crystal can keep out of the gaps between letters.
 // Foliage is trimmed to under half of a gap.
-fn end_of_last_gap(plants: [Plant], trim_to: Int?) -> F64 {
-  trim = F64(trim_to else return 0.0)
+fn end_of_last_gap(plants: [Plant], support: Support) -> F64 {
+  :word(trim_to) = support else return 0.0
   xs = plants.flat_map(plant => plant.stem.map(node => node.at.x)).sorted()
   for i in reverse 1..xs.size {
-    if xs[i] - xs[i - 1] > 2.0 * trim { return xs[i] }
+    if xs[i] - xs[i - 1] > 2.0 * F64(trim_to) { return xs[i] }
   }
 
   0.0

@@ -8,6 +8,7 @@ import ./point { Point }
 import ./posy { place_in_posy, sprig }
 import ./stem { Node, stem_on_line }
 import ./stroke { Step, Stroke }
+import ./support { support_of }
 import ./tank { full_tank }
 import ./turns { Turn, condition_after, current_place, pints_used, turns_of, warmth_by_step }
 import ./warmth { chill_at, vigor_from }
@@ -73,10 +74,18 @@ spec fn is_joined_where_warm(plant: Plant, turn: Turn) -> Bool {
 }
 
 spec fn keeps_to_wire(plant: Plant, stroke: Stroke, turn: Turn) -> Bool {
-  plant.trellis == stroke.trellis
+  has_support_of(plant, stroke)
     and (stroke.trellis is none
       or turn.from >= turn.to
       or every i, node in plant.stem { lies_along(node, stroke.steps[turn.from + i]) })
+}
+
+spec fn has_support_of(plant: Plant, stroke: Stroke) -> Bool {
+  match plant.support {
+    :freehand => stroke.trellis is none
+    :figure => stroke.trellis is some(trellis) and trellis.trim_to is none
+    :word(limit) => stroke.trellis is some(trellis) and trellis.trim_to == limit
+  }
 }
 
 pub spec fn lies_along(node: Node, step: Step) -> Bool {
@@ -115,7 +124,7 @@ fn grow_one(stroke: Stroke, turn: Turn, hot: Int, ahead: [Plant]) -> Plant {
     chill,
     scale,
     seed: stroke.steps[0].x + 3 * stroke.steps[0].y + 17 * ahead.size,
-    trellis: stroke.trellis,
+    support: support_of(stroke),
   }
 }
 

@@ -2,6 +2,7 @@
 import math { pi }
 import ./point { Point }
 import ./stroke { Step, Stroke }
+import ./support { support_of }
 import ./tank { Pints }
 import ./turns { Turn, rinse }
 import ./warmth { chill_at, vigor_from }
@@ -16,7 +17,7 @@ pub fn Node.is_frozen(self) -> Bool { @chill == 1.0 }
 
 pub fn stem_on_line(stroke: Stroke, turn: Turn, warmth: [Pints], hot: Int) -> List<Node> {
   claim result.size == warmth.size
-  claim every i, node in result { identical(node.at, position(stroke, turn.from + i)) }
+  claim every i, node in result { identical(node.at, course_at(stroke, turn.from + i).at) }
   claim every i, node in result {
     identical(node.wire_to, wire_end(stroke.steps[turn.from + i]))
   }
@@ -26,7 +27,8 @@ pub fn stem_on_line(stroke: Stroke, turn: Turn, warmth: [Pints], hot: Int) -> Li
   var stem = List<Node>(), left = hot - rinse
   for i, pints in warmth {
     step = turn.from + i
-    (at, heading) = (position(stroke, step), heading_at(stroke, step))
+    Course { at, travel } = course_at(stroke, step)
+    heading = heading_of(travel)
 
     // A rinse that takes the last pint still keeps the frost off the step that it falls on.
     chill = if step < turn.cold_from { chill_at(max(left, 1)) } else { 1.0 }
@@ -38,14 +40,25 @@ pub fn stem_on_line(stroke: Stroke, turn: Turn, warmth: [Pints], hot: Int) -> Li
   stem
 }
 
-// A step's place, averaged with its neighbors' to take out the shake of the hand. The ends of the
-// line stand in for any steps beyond them. A wire doesn't shake, and its neighbors may be across a
-// gap.
-fn position(stroke: Stroke, index: Int) -> Point {
-  if stroke.trellis is not none {
-    return stroke.steps[index.clamp(0, stroke.steps.size - 1)].point()
+// Where the line is at a step, and which way it's going.
+data Course { at: Point, travel: Point }
+
+fn course_at(stroke: Stroke, index: Int) -> Course {
+  // A wire doesn't shake, and a step's neighbors may be across a gap.
+  if support_of(stroke).is_wire() {
+    at = stroke.steps[index].point()
+    return Course { at, travel: (wire_end(stroke.steps[index]) else at) - at }
   }
 
+  Course {
+    at: smoothed(stroke, index),
+    travel: smoothed(stroke, index + 2) - smoothed(stroke, index - 2),
+  }
+}
+
+// A step's place, averaged with its neighbors' to take out the shake of the hand. The ends of the
+// line stand in for any steps beyond them.
+fn smoothed(stroke: Stroke, index: Int) -> Point {
   var total = Point {}
   for near in index - 1..=index + 1 {
     total += stroke.steps[near.clamp(0, stroke.steps.size - 1)].point()
@@ -55,13 +68,7 @@ fn position(stroke: Stroke, index: Int) -> Point {
 }
 
 // A line that has gone nowhere grows upward.
-fn heading_at(stroke: Stroke, index: Int) -> F64 {
-  travel = if wire_end(stroke.steps[index]) is some(end) {
-    end - position(stroke, index)
-  } else {
-    position(stroke, index + 2) - position(stroke, index - 2)
-  }
-
+fn heading_of(travel: Point) -> F64 {
   if travel.length() == 0.0 { -pi / 2.0 } else { travel.angle() }
 }
 
