@@ -6,6 +6,7 @@ import ./rules/scene { Scene, scene_at }
 import ./rules/specimen { specimen_after, specimen_pints }
 import ./rules/stroke { Stroke }
 import ./rules/turns { current_place }
+import ./rules/under_way { UnderWay }
 import ./rules/watering { Watering }
 import ./settings
 import ./trellis
@@ -16,14 +17,14 @@ const milliseconds_per_pint = 20.0
 // Only the hand that turned the shower on can move it or turn it off.
 pub type Hand = pointer(id: Int) | keyboard
 
-// A freehand stroke is `running`. One on a trellis is a `watering`, which waits while it's let go.
-var running: Stroke? = none
-var watering: Watering? = none
+var under_way: UnderWay? = none
+
+// A stroke on a trellis waits while nobody holds the shower.
 var holder: Hand? = none
 pub live is_on = @holder is not none
-pub live is_on_trellis = @watering is not none
-pub live is_waiting = @is_on_trellis and not @is_on
-pub live is_under_way = @is_on or @is_waiting
+pub live is_under_way = @under_way is not none
+pub live is_on_trellis = @under_way is some(:on_trellis(_))
+pub live is_waiting = @is_under_way and not @is_on
 
 // The shower draws the specimen until someone first takes it or chooses a trellis, or strokes come
 // from anywhere else.
@@ -60,7 +61,7 @@ pub live scene: Scene? = current_scene()
 pub live settled: List<Frozen<Stroke>> = without_rinsing(album.packet.strokes)
 
 fn current_scene() -> Scene? {
-  moving = if @has_been_used { @watering?.stroke else @running } else { @demonstration }
+  moving: Stroke? = if @has_been_used { @under_way?.so_far() } else { @demonstration }
   if moving is some(stroke) { return scene_at(stroke, current_place(stroke)) }
   @rinsing.map(it => scene_at(it.stroke, it.place))
 }
@@ -72,50 +73,57 @@ fn without_rinsing(strokes: [Frozen<Stroke>]) -> List<Frozen<Stroke>> {
 
 pub fn turn_on(hand: Hand, at: Point) {
   if @is_on { return }
-  if not trellis.is_chosen {
-    @running = Stroke.begin(settings.queue, settings.spacing, at.x, at.y)
-  } else if not @is_waiting {
-    @watering = Watering(trellis.wire else return, settings.queue, settings.spacing)
-  }
-
-  if edit @watering is some(it) { it.press(at) }
+  if not @is_waiting { @under_way = new_stroke(at) else return }
+  if edit @under_way is some(it) { it.press(at) }
   stop_rinsing()
   @has_been_taken = true
   @holder = hand
 }
 
+// There's none if a word is chosen, and what's typed makes no wire.
+fn new_stroke(at: Point) -> UnderWay? {
+  if trellis.is_chosen {
+    :on_trellis(Watering(try trellis.wire, settings.queue, settings.spacing))
+  } else {
+    :freehand(Stroke.begin(settings.queue, settings.spacing, at.x, at.y))
+  }
+}
+
 pub fn move(hand: Hand, to: Point) {
   if @is_on and @holder != hand { return }
   @aim = to
-  if edit @running is some(stroke) { stroke.move_to(to.x, to.y) }
-  if edit @watering is some(it) { it.move_hand(to) }
-  if @running?.is_out_of_hose() == true { finish() }
+  if edit @under_way is some(it) { it.move_hand(to) }
+  if @under_way?.is_out_of_hose() == true { finish() }
 }
 
 pub fn go_forward(hand: Hand, distance: F64) {
-  if @holder == hand and edit @watering is some(it) { it.go_forward(distance) }
+  if @holder == hand and edit @under_way is some(it) { it.go_forward(distance) }
 }
 
-// A freehand stroke keeps the queue that it began with.
 pub fn reorder(queue: Queue) {
-  if edit @watering is some(it) { it.reorder(queue) }
+  if edit @under_way is some(it) { it.reorder(queue) }
 }
 
 pub fn hang_up() { @aim = none }
 
 pub fn turn_off(hand: Hand) {
-  if @holder == hand and @watering?.is_at_end() == true { finish() } else { interrupt(hand) }
+  if @holder == hand and @under_way?.is_at_end_of_wire() == true {
+    finish()
+  } else {
+    interrupt(hand)
+  }
 }
 
 // The hand has lost its hold, which ends a freehand stroke. One on a trellis waits.
 pub fn interrupt(hand: Hand) {
   if @holder != hand { return }
   @holder = none
-  if edit @watering is some(it) { it.lift() } else { finish() }
+  if edit @under_way is some(it) { it.lift() }
+  if not @is_on_trellis { finish() }
 }
 
 pub fn finish() {
-  stroke = @watering?.finished() else copy @running else return
+  stroke = @under_way?.finished() else return
   abandon()
   album.sow(stroke)
   rinse_the_rest(stroke)
@@ -139,8 +147,7 @@ fn stop_rinsing() {
 
 pub fn abandon() {
   stop_rinsing()
-  @running = none
-  @watering = none
+  @under_way = none
   @holder = none
 }
 
@@ -152,8 +159,7 @@ task run_water {
   var poured = 0
   loop {
     due = await pints_by_next_frame(started)
-    if edit @running is some(stroke) { stroke.run_water(due - poured) }
-    if edit @watering is some(it) { it.run_water(due - poured) }
+    if edit @under_way is some(it) { it.run_water(due - poured) }
     poured = due
   }
 }
