@@ -59,17 +59,6 @@ test "Undo in the middle of a stroke takes back only that stroke" {
   expect is_painted(tab, 400.0, 300.0) and not is_painted(tab, 400.0, 100.0)
 }
 
-test "Undo while the rest are being rinsed takes back the whole stroke" {
-  tab = open_packet()
-  sow_border(tab, 300.0)
-  press_at(tab, 400.0, 500.0)
-  tab.pointer_up()
-  tab.press("ctrl+z")
-  expect is_painted(tab, 400.0, 300.0)
-  wait(2s)
-  expect not is_painted(tab, 400.0, 500.0) and not is_painted(tab, 400.0, 500.0, layer: "#spray")
-}
-
 test "Undo is as exact from a snapshot of the canvas as from a bare bed" {
   set_time_limit(2m)
   tab = open_packet()

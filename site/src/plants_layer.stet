@@ -4,7 +4,7 @@ import ./art/cel { overlay, pen_of, wiped }
 import ./art/plants { draw_stroke }
 import ./rules/packet { begins_with }
 import ./rules/stroke { Stroke }
-import ./shower
+import ./stage
 
 // A full packet takes seconds to paint. So a copy of the canvas is kept every few strokes, and Undo
 // repaints only from the latest copy.
@@ -20,11 +20,11 @@ pub view PlantsLayer(width: Int) {
   var painted = List<Frozen<Stroke>>()
 
   task paint {
-    restart on width, shower.settled
+    restart on width, stage.settled
 
     await next_draw()
     canvas = document.element("canvas#plants")
-    strokes = copy shower.settled
+    strokes = copy stage.settled
     can_add = canvas.width == width and not @painted.is_empty() and begins_with(strokes, @painted)
     if not can_add { rewind(canvas, width, strokes) }
     for i, stroke in strokes[@painted.size..] {

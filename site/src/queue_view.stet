@@ -9,11 +9,11 @@ import ./rules/family { Relative }
 import ./rules/point { Point }
 import ./rules/turns { Turn, turns_of }
 import ./settings
-import ./shower
+import ./stage
 
 // The turns that have been taken in this stroke, or between strokes in the last one.
 live turns: List<Turn> =
-  shower.scene?.turns else album.packet.strokes.last().map(stroke => turns_of(stroke.value)) else []
+  stage.scene?.turns else album.packet.strokes.last().map(stroke => turns_of(stroke.value)) else []
 
 pub view QueueView() {
   <section class="label queue" aria-label="The queue">
@@ -35,7 +35,7 @@ pub view QueueView() {
 }
 
 view Bather(relative: Relative) {
-  <div class="bather" class.bathing={shower.scene?.bather().relative == relative}>
+  <div class="bather" class.bathing={stage.scene?.bather().relative == relative}>
     <canvas
       key={graphics.resets}
       width="120"

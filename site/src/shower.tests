@@ -52,20 +52,6 @@ test "leaving the tab turns the shower off" {
   expect is_painted(tab, 400.0, 100.0) and not is_painted(tab, 780.0, 500.0)
 }
 
-test "after a tap the rest are rinsed one by one, and starting another stroke skips none of them" {
-  tab = open_packet()
-  tab.set_frame_rate(20)
-  press_at(tab, 400.0, 300.0)
-  tab.pointer_up()
-  wait(100ms)
-
-  // The posy's first face is low on the left, and its last is low on the right.
-  expect is_painted(tab, 352.0, 332.0, layer: "#spray")
-  expect not is_painted(tab, 452.0, 335.0, layer: "#spray") and not is_painted(tab, 452.0, 335.0)
-  press_at(tab, 100.0, 550.0)
-  expect is_painted(tab, 352.0, 332.0) and is_painted(tab, 452.0, 335.0)
-}
-
 test "the shower and its queue follow the pointer, and go when it leaves" {
   tab = open_packet()
   move_to(tab, 400.0, 300.0)

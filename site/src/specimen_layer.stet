@@ -2,8 +2,9 @@
 import browser
 import ./art/cel { wiped }
 import ./art/plants { draw_stroke }
+import ./demonstration
 import ./rules/specimen { specimen_after, specimen_pints }
-import ./shower
+import ./stage
 
 pub view SpecimenLayer(width: Int) {
   task paint {
@@ -16,7 +17,7 @@ pub view SpecimenLayer(width: Int) {
   <canvas
     id="specimen"
     aria-hidden="true"
-    class.faint={shower.has_been_used or shower.scene is not none}
+    class.faint={demonstration.has_given_way or stage.scene is not none}
   ></canvas>
   <p class="invitation"><strong>"Press and draw"</strong> <span>"Hold still for a bloom."</span></p>
 }

@@ -12,6 +12,7 @@ import ./rules/scene { Scene }
 import ./rules/tank { full_tank }
 import ./settings
 import ./shower
+import ./stage
 import ./trellis
 
 // Only the plant that's under the water changes from frame to frame. So each is kept on a canvas of
@@ -22,13 +23,13 @@ pub view SprayLayer(width: Int) {
   var cels = Map<Relative, Cel>()
 
   task paint_running {
-    run while shower.scene is not none
+    run while stage.scene is not none
     restart on width, shower.is_waiting, settings.queue
 
     var fixture: Fixture? = none
     loop {
       seconds = await Window.next_frame() / 1000.0
-      scene = shower.scene else return
+      scene = stage.scene else return
       moved = follow(fixture, scene, seconds)
       draw_scene(wiped(document.element("canvas#spray"), width), scene, moved)
       fixture = moved
@@ -39,7 +40,7 @@ pub view SprayLayer(width: Int) {
   }
 
   task paint_idle {
-    run while shower.scene is none
+    run while stage.scene is none
     restart on width, landing(), settings.queue
 
     await next_draw()

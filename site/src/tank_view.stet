@@ -2,9 +2,10 @@
 import ./commands
 import ./rules/tank { full_tank }
 import ./shower
+import ./stage
 
 pub view TankView() {
-  live hot = shower.scene?.hot_left() else full_tank
+  live hot = stage.scene?.hot_left() else full_tank
 
   <section class="label tank" class.in-use={shower.is_under_way} aria-label="The tank">
     <h2>"The Tank"</h2>
@@ -26,7 +27,7 @@ pub view TankView() {
 }
 
 fn occupancy(hot: Int) -> Text {
-  scene = shower.scene else return "Hot. The bathroom is free."
+  scene = stage.scene else return "Hot. The bathroom is free."
   "{if hot > 0 { "Hot" } else { "Stone cold" }}. {scene.bather().relative.title} is in."
 }
 

@@ -1,5 +1,5 @@
 // Putting up a trellis.
-import test_tabs { BrowserTab, css, open_tab, wait }
+import test_tabs { BrowserTab, css }
 import ./hands { color_in_bed, is_painted, open_packet, sow_border }
 import ./picture_file { saved_picture }
 
@@ -30,20 +30,6 @@ test "the sliders size and place the wire, which is marked where each turn begin
   }
 
   expect has_wire_at(tab, 784.0, 96.0) and not has_wire_at(tab, 784.0, 300.0)
-}
-
-test "a trellis replaces the demonstration, which doesn't start again" {
-  tab = open_tab("/")
-  tab.set_frame_rate(2)
-  wait(1s)
-  expect is_painted(tab, 205.0, 365.0, layer: "#spray") and tab.is_visible("Press and draw")
-  tab.click("Ring")
-  expect not is_painted(tab, 205.0, 365.0, layer: "#spray") and tab.count(css("#specimen")) == 0
-  expect tab.texts(css(".reading p > *")) == ["240 pints", "Hot. The bathroom is free."]
-  tab.click("None")
-  wait(1s)
-  expect tab.count(css("#wire")) == 0 and tab.is_visible("Press and draw")
-  expect tab.count(css(".bathing")) == 0
 }
 
 test "the wire is behind the plants, outlasts every command but not a visit, and isn't saved" {

@@ -38,3 +38,17 @@ test "the demonstration gives way to strokes from elsewhere, and doesn't start a
   wait(1s)
   expect tab.texts(css(".reading p > *")) == ["240 pints", "Hot. The bathroom is free."]
 }
+
+test "a trellis replaces the demonstration, which doesn't start again" {
+  tab = open_tab("/")
+  tab.set_frame_rate(2)
+  wait(1s)
+  expect is_painted(tab, 205.0, 365.0, layer: "#spray") and tab.is_visible("Press and draw")
+  tab.click("Ring")
+  expect not is_painted(tab, 205.0, 365.0, layer: "#spray") and tab.count(css("#specimen")) == 0
+  expect tab.texts(css(".reading p > *")) == ["240 pints", "Hot. The bathroom is free."]
+  tab.click("None")
+  wait(1s)
+  expect tab.count(css("#wire")) == 0 and tab.is_visible("Press and draw")
+  expect tab.count(css(".bathing")) == 0
+}
