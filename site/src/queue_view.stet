@@ -1,14 +1,15 @@
 // The queue for the shower, which can be put in another order.
 import browser
 import icons { Icon }
-import extra/sortable { Sortable }
+import extra/sortable { Move, Sortable }
 import ./album
 import ./art/faces { draw_standing }
 import ./graphics
-import ./rules/family { Relative }
+import ./rules/family { Queue, Relative }
 import ./rules/point { Point }
 import ./rules/turns { Turn, turns_of }
 import ./settings
+import ./shower
 import ./stage
 
 // The turns that have been taken in this stroke, or between strokes in the last one.
@@ -24,14 +25,32 @@ pub view QueueView() {
       id={relative => relative}
       name={relative => relative.title}
       label="Order of bathing"
-      on.move={settings.reorder(value)}
+      on.move={reorder(value)}
     >
       view row(relative) { <Bather relative={relative}/> }
     </Sortable>
-    <button on.click={settings.send_first_to_back()}>
+    <button on.click={send_first_to_back()}>
       <Icon name={icons.corner_left_down}/>"Send the first to the back"
     </button>
   </section>
+}
+
+fn reorder(move: Move<Relative>) {
+  var order: List<Relative> = settings.queue
+  move.apply(edit order, relative => relative)
+  line_up(Queue.of(order) else panic("a move keeps every row"))
+}
+
+fn send_first_to_back() {
+  line_up(
+    Queue.of(settings.queue[1..] + settings.queue[..1]) else panic("nobody has left the queue")
+  )
+}
+
+// A stroke on a trellis follows the new queue at once.
+fn line_up(order: Queue) {
+  settings.line_up(order)
+  shower.reorder(order)
 }
 
 view Bather(relative: Relative) {
