@@ -1,14 +1,13 @@
 import json
-import test_tabs { BrowserTab }
-import ./hands {
-  advice_shown, hold_still, is_painted, move_to, open_packet, picture_shown, press_at, sow_border,
-  sow_posy, tally_shown,
+import test_tabs { BrowserTab, wait }
+import ./helpers/eyes {
+  advice_shown, is_painted, nothing_sown, picture_shown, tally_shown, unreadable_notice,
 }
+import ./helpers/hands { hold_still, move_to, open_packet, press_at, sow_border, sow_posy }
+import ./helpers/kept { put_in_packet }
 import ./rules/samples { border_with_pauses, packet_of }
 
 with test_tabs
-
-const nothing_sown = "Contents: six relatives. Towels included."
 
 // The tally after each of so many clicks.
 fn tallies_after(tab: BrowserTab, button: Str, clicks: Size) -> List<Text> {
@@ -24,7 +23,7 @@ test "a reload keeps the picture and the advice, and its strokes can still be un
   tab.click("Send the first to the back")
   tab.click("Wreath")
   sow_border(tab, 300.0, pause: 2s)
-  test_tabs.wait(1s)
+  wait(1s)
   before = (picture_shown(tab), advice_shown(tab))
   tab.reload()
   expect (picture_shown(tab), advice_shown(tab)) == before
@@ -77,7 +76,7 @@ test "a reload keeps what each command left" {
 test "a tab that hasn't heard of another's stroke doesn't erase it" {
   tab = open_packet()
   tab.hide()
-  tab.store(:unsent, "packet", json.encode(packet_of([border_with_pauses([0])])), is_heard: false)
+  put_in_packet(tab, [border_with_pauses([0])], is_heard: false)
   tab.show()
   sow_border(tab, 100.0)
   tab.reload()
@@ -153,7 +152,7 @@ test "a tab that still has the earlier version is followed until this one's firs
 test "a packet that was dug up comes back after any number of reloads, until that's undone" {
   tab = open_packet()
   hold_still(tab, 5s)
-  test_tabs.wait(1s)  // The rest are rinsed.
+  wait(1s)  // The rest are rinsed.
   before = (picture_shown(tab), advice_shown(tab))
   expect before.1[0] == "For best results, grow Grandmother alone."
   tab.click("Dig it all up")
@@ -225,8 +224,6 @@ test "a packet that was kept before diggings up were still opens" {
   expect tally_shown(tab) == "1 sowing · 24 pints of hot water · 0 cases of frost"
   expect tallies_after(tab, "Undo", 1) == [nothing_sown] and tab.is_disabled("Undo")
 }
-
-const unreadable_notice = "Your last packet could not be read. This is a fresh one."
 
 test "a packet that can't be read gets a notice, and is set aside" {
   tab = open_packet()

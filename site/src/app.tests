@@ -1,8 +1,9 @@
 import test_tabs { BrowserTab, TestColor, css, open_tab, wait }
-import ./hands {
-  advice_shown, color_in_bed, hold_still, is_painted, move_to, open_packet, press_at, queue_shown,
-  sow_border, sow_posy, tally_shown,
+import ./helpers/eyes {
+  advice_shown, bather_shown, color_in_bed, is_painted, queue_shown, shares_in_words, shares_shown,
+  tally_shown, tank_shown,
 }
+import ./helpers/hands { drag_to, hold_still, move_to, open_packet, press_at, sow_border, sow_posy }
 
 with test_tabs
 
@@ -15,26 +16,26 @@ test "the queue is reordered by its button, or by dragging" {
   tab = open_tab("/")
   tab.click("Send the first to the back")
   expect queue_shown(tab) == "The Teenager, Mother, Father, Baby, Uncle, Grandmother"
-  tab.drag(css("strong", text: "Uncle"), css("strong", text: "The Teenager"))
+  drag_to(tab, "Uncle", 1)
   expect queue_shown(tab) == "Uncle, The Teenager, Mother, Father, Baby, Grandmother"
 }
 
 test "the tank and the queue show who has had how much, and the tank refills" {
   tab = open_packet()
-  expect tab.texts(css(".reading p > *")) == ["240 pints", "Hot. The bathroom is free."]
+  expect tank_shown(tab) == ["240 pints", "Hot. The bathroom is free."]
   press_at(tab, 30.0, 300.0)
   wait(2s)  // The shower runs 50 pints a second, on top of a rinse of 4.
   move_to(tab, 200.0, 300.0)
-  expect tab.texts(css(".share")) == ["104 pints", "4 pints"]
-  expect tab.texts(css(".reading p > *")) == ["132 pints", "Hot. The Teenager is in."]
+  expect shares_in_words(tab) == ["104 pints", "4 pints"]
+  expect tank_shown(tab) == ["132 pints", "Hot. The Teenager is in."]
   expect tab.attribute(css(".hot-water"), "height") == "29.7"
-  expect tab.texts(css(".bathing strong")) == ["The Teenager"]
+  expect bather_shown(tab) == "The Teenager"
   wait(3s)
-  expect tab.texts(css(".reading p > *")) == ["0 pints", "Stone cold. The Teenager is in."]
+  expect tank_shown(tab) == ["0 pints", "Stone cold. The Teenager is in."]
   tab.pointer_up()
   wait(1s)
-  expect tab.texts(css(".share b")) == ["104", "136", "0", "0", "0", "0"]
-  expect tab.texts(css(".reading strong")) == ["240 pints"]
+  expect shares_shown(tab) == "104 136 0 0 0 0"
+  expect tank_shown(tab)[0] == "240 pints"
 }
 
 test "the spacing sets the length of a turn" {
@@ -45,7 +46,7 @@ test "the spacing sets the length of a turn" {
     tab.click(spacing)
     press_at(tab, 100.0, 300.0)
     move_to(tab, 380.0, 300.0)
-    expect tab.texts(css(".bathing strong")) == [bather]
+    expect bather_shown(tab) == bather
     tab.pointer_up()
   }
 }
@@ -54,10 +55,10 @@ test "a new order applies to the next stroke, and not to the one that's running"
   tab = open_packet()
   press_at(tab, 30.0, 300.0)
   tab.press_in("Send the first to the back", "enter")
-  expect tab.texts(css(".bathing strong")) == ["Grandmother"]
+  expect bather_shown(tab) == "Grandmother"
   tab.pointer_up()
   press_at(tab, 30.0, 100.0)
-  expect tab.texts(css(".bathing strong")) == ["The Teenager"]
+  expect bather_shown(tab) == "The Teenager"
 }
 
 test "the page fits any window, and the picture survives a change of size" {

@@ -1,8 +1,8 @@
-import test_tabs { BrowserTab, TestColor, css, wait }
-import ./hands {
-  advice_shown, color_in_bed, is_painted, move_to, open_packet, picture_shown, press_at, sow_border,
-  sow_posy, tally_shown,
+import test_tabs { BrowserTab, TestColor, css }
+import ./helpers/eyes {
+  advice_shown, color_in_bed, is_painted, nothing_sown, picture_shown, tally_shown,
 }
+import ./helpers/hands { move_to, open_packet, press_at, sow_border, sow_posy }
 
 with test_tabs
 
@@ -43,7 +43,7 @@ test "digging it all up can be undone" {
   sow_border(tab, 300.0)
   tab.click("Dig it all up")
   expect not is_painted(tab, 400.0, 300.0)
-  expect tally_shown(tab) == "Contents: six relatives. Towels included."
+  expect tally_shown(tab) == nothing_sown
   tab.press("ctrl+z")
   expect is_painted(tab, 400.0, 300.0)
 }

@@ -1,5 +1,7 @@
 import test_tabs { css, open_tab, wait }
-import ./hands { color_in_bed, is_blue, is_painted, put_in_packet, sow_border, tally_shown }
+import ./helpers/eyes { bather_shown, color_in_bed, is_blue, is_painted, tally_shown, tank_shown }
+import ./helpers/hands { sow_border }
+import ./helpers/kept { put_in_packet }
 import ./rules/samples { tangle }
 
 with test_tabs
@@ -8,9 +10,9 @@ test "the shower draws a wreath for a newcomer, which isn't part of their packet
   tab = open_tab("/")
   tab.set_frame_rate(2)
   wait(1s)
-  expect tab.texts(css(".bathing strong")) == ["Grandmother"]
+  expect bather_shown(tab) == "Grandmother"
   wait(5s)
-  expect tab.count(css(".bathing")) == 0 and tab.count(css(".faint")) == 0
+  expect bather_shown(tab) == "" and tab.count(css(".faint")) == 0
   expect is_blue(color_in_bed(tab, 410.0, 545.0, layer: "#specimen"))
   expect tab.is_visible("Press and draw") and tab.is_disabled("Undo")
 }
@@ -36,7 +38,7 @@ test "the demonstration gives way to strokes from elsewhere, and doesn't start a
   expect not is_painted(tab, 205.0, 365.0, layer: "#spray")
   tab.click("Undo")
   wait(1s)
-  expect tab.texts(css(".reading p > *")) == ["240 pints", "Hot. The bathroom is free."]
+  expect tank_shown(tab) == ["240 pints", "Hot. The bathroom is free."]
 }
 
 test "a trellis replaces the demonstration, which doesn't start again" {
@@ -46,9 +48,9 @@ test "a trellis replaces the demonstration, which doesn't start again" {
   expect is_painted(tab, 205.0, 365.0, layer: "#spray") and tab.is_visible("Press and draw")
   tab.click("Ring")
   expect not is_painted(tab, 205.0, 365.0, layer: "#spray") and tab.count(css("#specimen")) == 0
-  expect tab.texts(css(".reading p > *")) == ["240 pints", "Hot. The bathroom is free."]
+  expect tank_shown(tab) == ["240 pints", "Hot. The bathroom is free."]
   tab.click("None")
   wait(1s)
   expect tab.count(css("#wire")) == 0 and tab.is_visible("Press and draw")
-  expect tab.count(css(".bathing")) == 0
+  expect bather_shown(tab) == ""
 }

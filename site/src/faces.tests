@@ -1,18 +1,20 @@
 // Each relative stays recognisable at any temperature. These compare every pixel of a face.
 import math { tau }
 import test_tabs { BrowserTab, TestColor, wait }
-import ./bitmap { Bitmap }
-import ./hands { color_in_bed, move_to, press_at, put_in_packet }
+import ./helpers/bitmap { Bitmap }
+import ./helpers/eyes { color_in_bed }
+import ./helpers/hands { move_to, press_at }
+import ./helpers/kept { put_in_packet }
+import ./helpers/screen { Screenshots, open_at_full_size, packet_shown }
 import ./rules/family { Relative }
 import ./rules/growth { grow }
 import ./rules/plant { Plant }
 import ./rules/point { Point }
 import ./rules/samples { line_through, queue_from }
 import ./rules/stroke { Spacing, Stroke }
-import ./screen { Screenshots, open_at_full_size, packet_shown }
 
 with test_tabs
-with Screenshots = process("screenshots.py")
+with Screenshots = process("helpers/screenshots.py")
 
 // A patch is a center and a radius. It stays inside the outline, whose edge lets the leaves
 // through.

@@ -1,17 +1,19 @@
 // Frost is reported for a stroke exactly when it can be plainly seen. These count its pixels.
 import random
 import test_tabs { BrowserTab, TestColor }
-import ./bitmap { Bitmap, read_png }
-import ./hands { is_blue, open_packet, put_in_packet, tally_shown }
-import ./picture_file { saved_picture }
+import ./helpers/bitmap { Bitmap, read_png }
+import ./helpers/downloads { saved_picture }
+import ./helpers/eyes { is_blue, tally_shown }
+import ./helpers/hands { open_packet }
+import ./helpers/kept { put_in_packet }
+import ./helpers/screen { Screenshots, open_at_full_size, packet_shown }
 import ./rules/figures { Placing, frame, put_up, ring }
 import ./rules/samples { line_through, queue_from, running_dry, watered }
 import ./rules/stroke { Spacing, Stroke }
 import ./rules/word { Word, spelled }
-import ./screen { Screenshots, open_at_full_size, packet_shown }
 
 with test_tabs
-with Screenshots = process("screenshots.py")
+with Screenshots = process("helpers/screenshots.py")
 
 // That's a patch 12 units square. A head is about 40 across.
 const plainly_seen = 144

@@ -1,14 +1,14 @@
 // What the page shows when the tank runs out in the last turn.
-import json
 import math { tau }
-import test_tabs { BrowserTab, css, wait }
-import ./hands {
-  advice_shown, color_in_bed, go_forward, is_blue, move_to, open_packet, picture_shown, press_at,
-  shares_shown, tally_shown,
+import test_tabs { BrowserTab, wait }
+import ./helpers/eyes {
+  advice_shown, color_in_bed, is_blue, picture_shown, shares_shown, tally_shown,
 }
+import ./helpers/hands { go_forward, move_to, open_packet, open_with_word, press_at }
+import ./helpers/kept { put_in_packet }
 import ./rules/figures { Placing, put_up }
 import ./rules/point { Point }
-import ./rules/samples { line_through, packet_of }
+import ./rules/samples { line_through }
 import ./rules/stroke { Spacing }
 import ./rules/word { spelled }
 
@@ -29,7 +29,7 @@ test "a late frost is reported, stays in the tally, and is brought back by Undo 
   set_time_limit(2m)
   tab = open_packet()
   sow_and_go_on(tab, long_way_round)
-  expect tab.texts(css(".share b")) == ["4", "4", "4", "4", "4", "220"]
+  expect shares_shown(tab) == "4 4 4 4 4 220"
   (picture, advice) = (picture_shown(tab), advice_shown(tab))
   expect advice[0] == "Late frost. Bring Uncle in sooner."
   expect advice[6] == "Uncle should not be boiled."
@@ -83,7 +83,7 @@ test "a kept packet reports frost exactly when there's ice to see, whatever bloo
         (x, 300.0, 240),
         (tip.x, tip.y, 0),
       ]
-      tab.store(:unsent, "packet", json.encode(packet_of([line_through(stops, spacing: spacing)])))
+      put_in_packet(tab, [line_through(stops, spacing: spacing)])
       round_tip =
         List.filled_by(72, i => tip + Point.polar(tau * F64(i) / 72.0, 21.0 * spacing.plant_scale))
       shows_ice = round_tip.any(at => is_blue(color_in_bed(tab, at.x, at.y)))
@@ -92,16 +92,6 @@ test "a kept packet reports frost exactly when there's ice to see, whatever bloo
         .ends_with(if shows_ice { "1 case of frost" } else { "0 cases of frost" })
     }
   }
-}
-
-// Wreath's faces are the largest, and a word's twigs are trimmed.
-fn open_with_word(word: Str, size: Int) -> BrowserTab {
-  tab = open_packet()
-  tab.resize(1600, 1074)
-  for button in ["Wreath", "Word"] { tab.click(button) }
-  tab.type("Your word", word)
-  tab.type("Size", "{size}")
-  tab
 }
 
 // How many of 169 spots round this place are blue.
@@ -122,7 +112,10 @@ test "emptying the tank just short of a word's end shows frost beside the last f
     ("HELLO", 25, 3),
   )
   wire = put_up(spelled(word), Placing { size })
-  tab = open_with_word(word, size)
+
+  // Wreath's faces are the largest, and a word's twigs are trimmed.
+  tab = open_with_word(word, spacing: "Wreath", size: size)
+  tab.resize(1600, 1074)
   press_at(tab, 400.0, 300.0)
   go_forward(tab, wire.step_length * (F64(wire.steps.size - 1 - steps_short) + 0.5))
   wait(5s)

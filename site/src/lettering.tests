@@ -1,9 +1,10 @@
 // A word on a trellis.
 import test_tabs { BrowserTab, css, role, wait }
-import ./hands {
-  advice_shown, color_in_bed, go_forward, hold_still, is_blue, is_green, is_painted, open_packet,
-  open_with_trellis, press_at, put_in_packet, shares_shown, sow_posy, tally_shown, tank_shown,
+import ./helpers/eyes {
+  advice_shown, color_in_bed, is_blue, is_green, is_painted, shares_shown, tally_shown, tank_shown,
 }
+import ./helpers/hands { go_forward, hold_still, open_packet, open_with_word, press_at, sow_posy }
+import ./helpers/kept { put_in_packet }
 import ./rules/figures { Placing, put_up }
 import ./rules/growth { grow }
 import ./rules/point { Point }
@@ -11,13 +12,6 @@ import ./rules/samples { watered }
 import ./rules/word { spelled }
 
 with test_tabs
-
-fn open_with_word(typed: Str, size: Int = 100) -> BrowserTab {
-  tab = open_with_trellis("Word", size: size)
-  tab.click("Lettering")
-  tab.type("Your word", typed)
-  tab
-}
 
 fn complaint_shown(tab: BrowserTab) -> Text { tab.texts(css("#complaint")).join("") }
 

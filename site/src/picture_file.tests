@@ -1,23 +1,12 @@
-import test_tabs { BrowserTab, wait }
-import ./bitmap { Bitmap, pixels_differing, read_png }
-import ./hands {
-  advice_shown, is_painted, move_to, open_packet, press_at, put_in_packet, sow_border, tally_shown,
-}
+import test_tabs { wait }
+import ./helpers/bitmap { Bitmap, pixels_differing, read_png }
+import ./helpers/downloads { next_download, saved_picture }
+import ./helpers/eyes { advice_shown, is_painted, tally_shown }
+import ./helpers/hands { move_to, open_packet, press_at, sow_border }
+import ./helpers/kept { put_in_packet }
 import ./rules/samples { border_with_pauses, line_through, tangle }
 
 with test_tabs
-
-pub fn saved_picture(tab: BrowserTab) -> List<u8> {
-  count = tab.downloads().size
-  tab.click("Save as a picture")
-  next_download(tab, count)
-}
-
-fn next_download(tab: BrowserTab, count: Int) -> List<u8> {
-  // The browser encodes the picture in real time, which one long wait would skip past.
-  while tab.downloads().size == count { wait(10ms) }
-  tab.downloads()[count].body
-}
 
 test "the packet is saved as a PNG of what's been drawn, which Undo restores byte for byte" {
   set_time_limit(2m)

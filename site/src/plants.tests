@@ -1,6 +1,7 @@
 // What the plants look like on the page.
 import test_tabs { TestColor, wait }
-import ./hands { color_in_bed, face_x, is_painted, move_to, open_packet, press_at, sow_border }
+import ./helpers/eyes { color_in_bed, is_painted }
+import ./helpers/hands { face_x, move_to, open_packet, press_at, sow_border }
 
 with test_tabs
 

@@ -1,18 +1,20 @@
 // These compare every pixel of the packet on the screen, advice and all.
 import test_tabs { BrowserTab, wait }
-import ./bitmap { Bitmap, pixels_differing }
-import ./hands { hang_up, is_painted, move_to, open_packet, press_at, put_in_packet, sow_border }
+import ./helpers/bitmap { Bitmap, pixels_differing }
+import ./helpers/eyes { is_painted }
+import ./helpers/hands { move_to, open_packet, press_at, sow_border, take_shower_away }
+import ./helpers/kept { put_in_packet }
+import ./helpers/screen { Screenshots, packet_shown }
 import ./rules/samples { line_through, tangle }
-import ./screen { Screenshots, packet_shown }
 
 with test_tabs
-with Screenshots = process("screenshots.py")
+with Screenshots = process("helpers/screenshots.py")
 
 // By now the first snapshot has been dropped, and its canvas used again.
 const many = strokes_per_snapshot * (max_snapshots + 1) + 1
 
 fn once_painted(tab: BrowserTab) -> Bitmap {
-  hang_up(tab)
+  take_shower_away(tab)
   wait(10s)
   packet_shown(tab)
 }

@@ -1,10 +1,9 @@
 // A press does one thing, so a trellis never ends as a side effect of one.
 import test_tabs { BrowserTab, css, open_blank_tab, role, wait }
-import ./hands { hold_still, open_packet, open_with_trellis, queue_shown, tally_shown, tank_shown }
+import ./helpers/eyes { nothing_sown, queue_shown, tally_shown, tank_shown }
+import ./helpers/hands { hold_still, open_packet, open_with_trellis }
 
 with test_tabs
-
-const nothing_sown = "Contents: six relatives. Towels included."
 
 fn open_on_touch_screen(width: Int, height: Int) -> BrowserTab {
   tab = open_blank_tab()

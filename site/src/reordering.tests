@@ -1,21 +1,19 @@
 // Changing the queue in the middle of a trellis. A sixth of the largest frame is 432 long.
-import json
-import test_tabs { BrowserTab, css, wait }
-import ./hands {
-  advice_shown, drag_to, go_forward, hold_still, open_with_trellis, picture_shown, press_at,
-  queue_shown, shares_shown, tally_shown, tank_shown,
+import test_tabs { BrowserTab, wait }
+import ./helpers/eyes {
+  advice_shown, picture_shown, queue_shown, shares_shown, tally_shown, tank_shown,
 }
+import ./helpers/hands { drag_to, go_forward, hold_still, open_with_trellis, press_at }
+import ./helpers/kept { packet_kept }
 import ./rules/growth { grow }
 import ./rules/plant { Plant }
-import ./rules/packet { Packet }
 
 with test_tabs
 
 const uncle_second = "Grandmother, Uncle, The Teenager, Mother, Father, Baby"
 
 fn plants_kept(tab: BrowserTab) -> List<Plant> {
-  packet = json.decode<Packet>(tab.stored(:unsent, "packet") else panic("it was saved"))
-  packet.strokes.flat_map(stroke => grow(stroke.value))
+  packet_kept(tab).strokes.flat_map(stroke => grow(stroke.value))
 }
 
 fn along_the_wire(tab: BrowserTab) -> Text {

@@ -1,5 +1,6 @@
 import test_tabs { wait }
-import ./hands { is_painted, open_packet, press_at, sow_border }
+import ./helpers/eyes { is_painted }
+import ./helpers/hands { open_packet, press_at, sow_border }
 
 with test_tabs
 

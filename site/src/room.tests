@@ -2,13 +2,13 @@
 import json
 import random
 import test_tabs { BrowserTab, TabStorageArea }
-import ./hands { hold_still, open_packet, sow_border, sow_posy, tally_shown }
-import ./rules/packet { Packet }
+import ./helpers/eyes { nothing_sown, tally_shown, unreadable_notice }
+import ./helpers/hands { hold_still, open_packet, sow_border, sow_posy }
+import ./helpers/kept { packet_kept }
 import ./rules/samples { border_with_pauses, packet_of }
 
 with test_tabs
 
-const nothing_sown = "Contents: six relatives. Towels included."
 const warning = "Your changes couldn't be saved on this device."
 
 // Chromium keeps this many characters for a site, and the keys use a few hundred of them.
@@ -22,17 +22,13 @@ fn open_with_room_for(characters: Int) -> BrowserTab {
   tab
 }
 
-fn kept(tab: BrowserTab) -> Packet {
-  json.decode<Packet>(tab.stored(:unsent, "packet") else return Packet {})
-}
-
 fn sowings_shown(tab: BrowserTab) -> Int { tally_shown(tab).cut(' ').0.to_int() else 0 }
 
 // Digs up, and expects the next visit to have all the strokes that had been kept, in their order.
 fn dig_up(tab: BrowserTab) {
-  before = kept(tab).strokes
+  before = packet_kept(tab).strokes
   tab.click("Dig it all up")
-  after = kept(tab)
+  after = packet_kept(tab)
   expect after.strokes.size == 0 and after.dug_up.size >= before.size
   expect after.dug_up[..before.size] == before
 }
@@ -61,7 +57,7 @@ test "whatever the room, and whatever went before, digging up loses no stroke th
 
     // The present picture comes first, and there's a warning whenever it isn't kept.
     if sowings_shown(tab) <= borders { expect not tab.is_visible(warning) }
-    expect tab.is_visible(warning) or kept(tab).strokes.size == sowings_shown(tab)
+    expect tab.is_visible(warning) or packet_kept(tab).strokes.size == sowings_shown(tab)
   }
 }
 
@@ -71,11 +67,11 @@ test "what was dug up outlasts fresh sowing while there's room for both" {
   for row in 1..=5 { sow_border(tab, 100.0 * F64(row)) }
   expect tab.is_visible(warning)
   dig_up(tab)
-  three = kept(tab).dug_up
+  three = packet_kept(tab).dug_up
   sow_posy(tab)
-  expect three.size == 3 and kept(tab).dug_up == three
+  expect three.size == 3 and packet_kept(tab).dug_up == three
   sow_border(tab, 50.0)
-  expect kept(tab).strokes.size == 2 and not tab.is_visible(warning)
+  expect packet_kept(tab).strokes.size == 2 and not tab.is_visible(warning)
   for _ in 0..2 { tab.click("Undo") }
   tab.reload()
   tab.click("Undo")
@@ -88,7 +84,7 @@ test "a fresh stroke that's just like a dug-up one doesn't bring back a part of 
   for _ in 0..4 { sow_border(tab, 100.0) }
   dig_up(tab)
   for _ in 0..2 { sow_border(tab, 100.0) }
-  expect (kept(tab).strokes.size, kept(tab).dug_up.size) == (2, 0)
+  expect (packet_kept(tab).strokes.size, packet_kept(tab).dug_up.size) == (2, 0)
 }
 
 test "a tab that has run out of room doesn't lose another tab's stroke by digging up" {
@@ -96,7 +92,7 @@ test "a tab that has run out of room doesn't lose another tab's stroke by diggin
   (first, second) = (open_with_room_for(3800 + 500), open_packet())
   for y in [100.0, 200.0] { sow_border(first, y) }
   sow_posy(second)
-  expect first.is_visible(warning) and kept(first).strokes.size == 2
+  expect first.is_visible(warning) and packet_kept(first).strokes.size == 2
   dig_up(first)
   first.click("Undo")
   expect tally_shown(first) == "3 sowings · 72 pints of hot water · 0 cases of frost"
@@ -127,8 +123,6 @@ test "digging up keeps an earlier version's packet, though there's no room for t
   expect tally_shown(tab) == "3 sowings · 72 pints of hot water · 0 cases of frost"
 }
 
-const unreadable_notice = "Your last packet could not be read. This is a fresh one."
-
 test "text that can't be read never takes the room that a new picture needs" {
   set_time_limit(3m)
   (area, key) = each(
@@ -144,7 +138,7 @@ test "text that can't be read never takes the room that a new picture needs" {
   expect tab.is_visible(unreadable_notice) == (key == "packet")
   for borders in 1..=3 {
     sow_border(tab, 100.0 * F64(borders))
-    expect not tab.is_visible(warning) and kept(tab).strokes.size == borders
+    expect not tab.is_visible(warning) and packet_kept(tab).strokes.size == borders
 
     // It's set aside for as long as there's room.
     aside = tab.stored(area, if area == :unsent { "packet.unread" } else { key })

@@ -1,13 +1,13 @@
 // The saved picture is painted afresh, so this compares it with the page.
 import test_tabs { wait }
-import ./bitmap { Bitmap, pixels_differing, read_png }
-import ./hands { put_in_packet }
-import ./picture_file { saved_picture }
+import ./helpers/bitmap { Bitmap, pixels_differing, read_png }
+import ./helpers/downloads { saved_picture }
+import ./helpers/kept { put_in_packet }
+import ./helpers/screen { Screenshots, open_at_print_size, packet_shown }
 import ./rules/samples { tangle }
-import ./screen { Screenshots, open_at_print_size, packet_shown }
 
 with test_tabs
-with Screenshots = process("screenshots.py")
+with Screenshots = process("helpers/screenshots.py")
 
 // These leave out a little of the blank margin, where the page's labels cast a shadow.
 fn title(picture: Bitmap) -> Bitmap { picture.crop(8, 0, 1784, 412) }

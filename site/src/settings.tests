@@ -1,7 +1,6 @@
 import test_tabs { BrowserTab, css, role, wait }
-import ./hands {
-  advice_shown, move_to, open_packet, picture_shown, press_at, queue_shown, sow_posy, tank_shown,
-}
+import ./helpers/eyes { advice_shown, picture_shown, queue_shown, tank_shown }
+import ./helpers/hands { drag_to, move_to, open_packet, press_at, sow_posy }
 
 with test_tabs
 
@@ -25,7 +24,7 @@ test "the queue and the spacing are kept, with nothing drawn" {
   tab = open_with_choices()
   tab.reload()
   expect settings_shown(tab) == (one_sent_back, "Wreath") and tab.is_disabled("Undo")
-  tab.drag(css("strong", text: "Uncle"), css("strong", text: "The Teenager"))
+  drag_to(tab, "Uncle", 1)
   tab.reload()
   expect queue_shown(tab) == "Uncle, The Teenager, Mother, Father, Baby, Grandmother"
 }

@@ -1,8 +1,8 @@
 import test_tabs { css, wait }
-import ./hands {
-  color_in_bed, is_blue, is_green, is_painted, move_to, open_packet, press_at, sow_border,
-  tally_shown, tank_shown,
+import ./helpers/eyes {
+  color_in_bed, is_blue, is_green, is_painted, nothing_sown, tally_shown, tank_shown,
 }
+import ./helpers/hands { move_to, open_packet, press_at, sow_border, take_shower_away }
 
 with test_tabs
 
@@ -61,7 +61,7 @@ test "the shower and its queue follow the pointer, and go when it leaves" {
     expect is_painted(tab, 364.0 - 29.0 * F64(place), 172.0, layer: "#spray")
   }
 
-  tab.hover("Send the first to the back")
+  take_shower_away(tab)
   expect not is_painted(tab, 400.0, 225.0, layer: "#spray")
 }
 
@@ -78,6 +78,6 @@ test "the right button doesn't turn the shower on" {
   tab = open_packet()
   tab.click(each("None", "Ring"))
   tab.right_click(css("#bed"))
-  expect tally_shown(tab) == "Contents: six relatives. Towels included." and tab.is_disabled("Undo")
+  expect tally_shown(tab) == nothing_sown and tab.is_disabled("Undo")
   expect tank_shown(tab) == ["240 pints", "Hot. The bathroom is free."]
 }

@@ -1,10 +1,12 @@
 import test_tabs { BrowserTab, css, wait }
-import ./bitmap { Bitmap, pixels_differing }
-import ./hands { drag_to, face_x, hold_still, move_to, open_packet, open_with_trellis, press_at }
-import ./screen { Screenshots, packet_shown }
+import ./helpers/bitmap { Bitmap, pixels_differing }
+import ./helpers/hands {
+  drag_to, face_x, hold_still, move_to, open_packet, open_with_trellis, press_at,
+}
+import ./helpers/screen { Screenshots, packet_shown }
 
 with test_tabs
-with Screenshots = process("screenshots.py")
+with Screenshots = process("helpers/screenshots.py")
 
 // The left half of the bed, which the shower and its queue have gone from.
 fn behind_the_shower(tab: BrowserTab) -> Bitmap {

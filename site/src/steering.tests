@@ -1,8 +1,9 @@
 import test_tabs { BrowserTab, becomes_true, css, wait }
-import ./hands {
-  advice_shown, color_in_bed, hold_still, is_green, is_painted, open_packet, open_with_trellis,
+import ./helpers/eyes {
+  advice_shown, bather_shown, color_in_bed, is_green, is_painted, queue_shown, shares_in_words,
   shares_shown, tally_shown, tank_shown,
 }
+import ./helpers/hands { hold_still, open_packet, open_with_trellis }
 import ./rules/stroke { Spacing }
 
 with test_tabs
@@ -41,7 +42,7 @@ test "a wreath can be hurried with the keyboard, and all six get a modest sprig"
     tab.key_up(arrow)
   }
 
-  expect tab.texts(css(".bathing strong")) == ["Uncle"]
+  expect bather_shown(tab) == "Uncle"
   tab.press("space")
   expect advice_shown(tab)[0] == "A fair crop. Nobody is satisfied."
 }
@@ -50,14 +51,14 @@ test "a wreath can be hurried with the keyboard, and all six get a modest sprig"
 fn hurry_through_queue(tab: BrowserTab) {
   tab.key_down("shift")
   for arrow in ["right", "left"] {
-    if tab.count(css(".share")) == 6 { break }
+    if shares_in_words(tab).size == 6 { break }
     tab.key_down(arrow)
-    _ = becomes_true(700ms, () => tab.count(css(".share")) == 6)
+    _ = becomes_true(700ms, () => shares_in_words(tab).size == 6)
     tab.key_up(arrow)
   }
 
   tab.key_up("shift")
-  expect tab.count(css(".share")) == 6
+  expect shares_in_words(tab).size == 6
 }
 
 test "at every spacing, the keyboard can hurry through all six turns, or linger and freeze the rest" {
@@ -124,7 +125,7 @@ test "any arrow goes forward, for longer than the bed is wide, and Space at the 
     ("down", 1500ms, "Baby"),
   ] {
     hold_key(tab, arrow, time)
-    expect tab.texts(css(".bathing strong")) == [bather]
+    expect bather_shown(tab) == bather
   }
 
   hold_key(tab, "left", 4s)
@@ -150,7 +151,7 @@ test "moving the focus away makes a trellis wait, and Enter on a button only pre
   tab.press_in("Send the first to the back", "enter")
   wait(1s)
   expect tank_shown(tab) == ["186 pints", "Hot. Grandmother is in."]
-  expect tab.texts(css(".bather strong"))[0] == "The Teenager"
+  expect queue_shown(tab).starts_with("The Teenager, ")
   tab.press_in("Undo", "enter")
   expect shares_shown(tab) == "" and tab.is_disabled("Redo")
 }

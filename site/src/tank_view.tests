@@ -1,5 +1,6 @@
 import test_tabs { BrowserTab, css, wait }
-import ./hands { advice_shown, hold_still, open_packet, press_at, tally_shown, tank_shown }
+import ./helpers/eyes { advice_shown, shares_in_words, tally_shown, tank_shown }
+import ./helpers/hands { hold_still, open_packet, press_at }
 
 with test_tabs
 
@@ -67,8 +68,7 @@ test "the last pint is still hot, and goes to whoever is next" {
   expect tank_shown(tab) == ["1 pint", "Hot. Grandmother is in."]
   tab.pointer_up()
   wait(1s)  // The rest are rinsed.
-  expect tab.texts(css(".share"))
-    == ["239 pints", "1 pint", "0 pints", "0 pints", "0 pints", "0 pints"]
+  expect shares_in_words(tab) == ["239 pints", "1 pint", "0 pints", "0 pints", "0 pints", "0 pints"]
   expect advice_shown(tab)[0] == "Do not sow Mother behind Grandmother."
   expect tally_shown(tab) == "1 sowing · 240 pints of hot water · 4 cases of frost"
 }

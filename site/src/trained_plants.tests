@@ -1,10 +1,12 @@
 // What comes up on a trellis, as it's painted.
 import test_tabs
-import ./hands { color_in_bed, is_blue, is_painted, open_packet, put_in_packet }
+import ./helpers/eyes { color_in_bed, is_blue, is_painted }
+import ./helpers/hands { open_packet }
+import ./helpers/kept { put_in_packet }
 import ./rules/figures { Placing, frame, put_up }
+import ./rules/point { Point }
 import ./rules/samples { watered }
 import ./rules/wire { Wire }
-import ./rules/point { Point }
 
 with test_tabs
 

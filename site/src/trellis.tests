@@ -1,7 +1,8 @@
 // Putting up a trellis.
 import test_tabs { BrowserTab, css }
-import ./hands { color_in_bed, is_painted, open_packet, sow_border }
-import ./picture_file { saved_picture }
+import ./helpers/downloads { saved_picture }
+import ./helpers/eyes { is_painted }
+import ./helpers/hands { open_packet, sow_border }
 
 with test_tabs
 

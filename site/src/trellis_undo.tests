@@ -1,16 +1,14 @@
 // Every pixel of a trellis, through Undo, Redo and a reload.
 import test_tabs { BrowserTab, wait }
-import ./bitmap { Bitmap, pixels_differing }
-import ./hands {
-  advice_shown, drag_to, go_forward, hang_up, hold_still, press_at, queue_shown, sow_posy,
-  tally_shown, tank_shown,
-}
+import ./helpers/bitmap { Bitmap, pixels_differing }
+import ./helpers/eyes { advice_shown, queue_shown, tally_shown, tank_shown }
+import ./helpers/hands { drag_to, go_forward, hold_still, press_at, sow_posy, take_shower_away }
+import ./helpers/screen { Screenshots, open_at_print_size, packet_shown }
 import ./rules/figures { Placing, put_up }
 import ./rules/word { spelled }
-import ./screen { Screenshots, open_at_print_size, packet_shown }
 
 with test_tabs
-with Screenshots = process("screenshots.py")
+with Screenshots = process("helpers/screenshots.py")
 
 fn water_ring(tab: BrowserTab, presses: Int) {
   tab.click("Ring")
@@ -24,7 +22,7 @@ fn water_ring(tab: BrowserTab, presses: Int) {
 
 fn shown_with_no_wire(tab: BrowserTab) -> Bitmap {
   tab.click("None")
-  hang_up(tab)
+  take_shower_away(tab)
   wait(2s)
   packet_shown(tab)
 }

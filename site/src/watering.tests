@@ -1,13 +1,14 @@
 // Watering a trellis. A sixth of the largest frame is 432 long.
 import test_tabs { BrowserTab, css, role, wait }
-import ./hands {
-  advice_shown, color_in_bed, go_forward, hold_still, is_blue, is_painted, move_to, open_packet,
-  open_with_trellis, press_at, shares_shown, sow_posy, tally_shown, tank_shown,
+import ./helpers/eyes {
+  advice_shown, color_in_bed, is_blue, is_painted, nothing_sown, shares_shown, tally_shown,
+  tank_shown,
+}
+import ./helpers/hands {
+  go_forward, hold_still, move_to, open_packet, open_with_trellis, press_at, sow_posy,
 }
 
 with test_tabs
-
-const nothing_sown = "Contents: six relatives. Towels included."
 
 fn has_shower_over(tab: BrowserTab, x: F64, y: F64) -> Bool {
   is_painted(tab, x, y - 104.0, layer: "#spray")

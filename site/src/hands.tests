@@ -1,103 +1,0 @@
-// Ways for the page tests to draw and to look, in the bed's own coordinates.
-import json
-import test_tabs { BrowserTab, TestColor, css, open_blank_tab, wait }
-import ./rules/samples { packet_of }
-import ./rules/stroke { Stroke }
-
-// At this rate, each frame runs 25 pints, and a long shower is quick to test.
-pub fn open_packet(browser: Str = "tab") -> BrowserTab {
-  tab = open_blank_tab(browser: browser)
-  tab.set_frame_rate(2)
-  tab.set_reduced_motion(true)  // This skips the demonstration.
-  tab.visit("/")
-  tab
-}
-
-fn zoom(tab: BrowserTab) -> F64 { tab.bounding_box(css("#bed")).width / 820.0 }
-
-pub fn move_to(tab: BrowserTab, x: F64, y: F64) {
-  scale = zoom(tab)
-  tab.point_at(css("#bed"), x * scale, y * scale)
-}
-
-pub fn press_at(tab: BrowserTab, x: F64, y: F64) {
-  move_to(tab, x, y)
-  tab.pointer_down()
-}
-
-// Where the face at this place in the queue comes up, in a border that `sow_border` draws.
-pub fn face_x(place: Int) -> F64 { 90.0 + 126.0 * F64(place) }
-
-// Draws from left to right in no time at all, but for a pause in the middle of one turn.
-pub fn sow_border(tab: BrowserTab, y: F64, pause: Duration = 0s, place: Int = 0) {
-  press_at(tab, 30.0, y)
-  move_to(tab, face_x(place), y)
-  wait(pause)
-  move_to(tab, 782.0, y)
-  tab.pointer_up()
-}
-
-pub fn hold_still(tab: BrowserTab, time: Duration, x: F64 = 400.0) {
-  press_at(tab, x, 300.0)
-  wait(time)
-  tab.pointer_up()
-}
-
-// A tap, which uses 24 pints.
-pub fn sow_posy(tab: BrowserTab) { hold_still(tab, 0s) }
-
-pub fn open_with_trellis(shape: Str, size: Int = 100) -> BrowserTab {
-  tab = open_packet()
-  tab.click(shape)
-  tab.type("Size", "{size}")
-  tab
-}
-
-// Moves a pointer that's at (400, 300) to and fro, this far in all, and leaves it there.
-pub fn go_forward(tab: BrowserTab, distance: F64) {
-  for _ in 0..4 {
-    move_to(tab, 400.0 + distance / 8.0, 300.0)
-    move_to(tab, 400.0, 300.0)
-  }
-}
-
-// Drags a relative to this place in the queue, counting from 1.
-pub fn drag_to(tab: BrowserTab, name: Str, place: Int) {
-  tab.drag(css("strong", text: name), css(".queue li:nth-child({place}) strong"))
-}
-
-// The page takes up these strokes as if another tab had drawn them.
-pub fn put_in_packet(tab: BrowserTab, strokes: [Stroke]) {
-  tab.store(:unsent, "packet", json.encode(packet_of(strokes)))
-}
-
-// Takes the shower out of the picture.
-pub fn hang_up(tab: BrowserTab) { tab.hover("Send the first to the back") }
-
-pub fn color_in_bed(tab: BrowserTab, x: F64, y: F64, layer: Str = "#plants") -> TestColor {
-  scale = zoom(tab)
-  tab.color_at(css(layer), (40.0 + x) * scale, (206.0 + y) * scale)
-}
-
-pub fn is_painted(tab: BrowserTab, x: F64, y: F64, layer: Str = "#plants") -> Bool {
-  color_in_bed(tab, x, y, layer: layer).a > 0
-}
-
-pub fn is_blue(color: TestColor) -> Bool { color.b > color.g + 15 and color.g > color.r }
-
-pub fn is_green(color: TestColor) -> Bool { color.g > color.r and color.g > color.b }
-
-pub fn queue_shown(tab: BrowserTab) -> Text { tab.texts(css(".bather strong")).join(", ") }
-
-pub fn advice_shown(tab: BrowserTab) -> List<Text> { tab.texts(css(".directions :is(p, li)")) }
-
-pub fn tally_shown(tab: BrowserTab) -> Text { tab.texts(css(".directions .hint")).join("") }
-
-pub fn tank_shown(tab: BrowserTab) -> List<Text> { tab.texts(css(".reading p > *")) }
-
-pub fn shares_shown(tab: BrowserTab) -> Text { tab.texts(css(".share b")).join(" ") }
-
-// Samples of the finished plants, across the middle of the bed.
-pub fn picture_shown(tab: BrowserTab) -> List<TestColor> {
-  List.filled_by(12, i => color_in_bed(tab, 50.0 + 61.0 * F64(i), 280.0 + 20.0 * F64(i % 4)))
-}
