@@ -1,8 +1,11 @@
-import test_tabs { BrowserTab, TestColor, css }
+import test_tabs { BrowserTab, TestColor, css, role }
 import ./helpers/eyes {
-  advice_shown, color_in_bed, is_painted, nothing_sown, picture_shown, tally_shown,
+  advice_shown, color_in_bed, is_painted, nothing_sown, picture_shown, queue_shown, tally_shown,
+  tank_shown,
 }
-import ./helpers/hands { move_to, open_packet, press_at, sow_border, sow_posy }
+import ./helpers/hands {
+  hold_still, move_to, open_packet, open_with_trellis, press_at, sow_border, sow_posy,
+}
 
 with test_tabs
 
@@ -112,4 +115,47 @@ test "between strokes, holding Ctrl+Z goes on undoing, and Ctrl+Y is Redo" {
   expect tally_shown(tab) == "1 sowing · 24 pints of hot water · 0 cases of frost"
   tab.press("ctrl+y")
   expect tally_shown(tab) == "2 sowings · 48 pints of hot water · 0 cases of frost"
+}
+
+test "Escape calls off a move however long it's held, and a fresh press abandons the stroke" {
+  tab = open_with_trellis("Frame")
+  hold_still(tab, 1s)
+  tab.press_in("Move Grandmother", "space")
+  tab.press("down")
+  expect tab.attribute("Move Grandmother", "aria-pressed") == "true"
+  tab.key_down("escape")
+  for _ in 0..3 { tab.key_repeat("escape") }
+  tab.key_up("escape")
+  expect tab.attribute("Move Grandmother", "aria-pressed") == "false"
+  expect queue_shown(tab) == "Grandmother, The Teenager, Mother, Father, Baby, Uncle"
+  expect tank_shown(tab) == ["186 pints", "Hot. Grandmother is in."]
+  tab.press("escape")
+  expect tank_shown(tab) == ["240 pints", "Hot. The bathroom is free."]
+  expect tally_shown(tab) == nothing_sown
+}
+
+// What a key may have been pressed for, before it begins to repeat.
+type Purpose = a_move | a_notice | an_earlier_stroke
+
+test "a key that's held down never ends a trellis, whatever it was pressed for" {
+  set_time_limit(2m)
+  (purpose, chord) = (each(Purpose.all), each("escape", "enter", "space", "ctrl z"))
+  tab = open_packet()
+  tab.store(:unsent, "packet", "nonsense", is_heard: false)
+  tab.reload()
+  tab.click("Frame")
+  hold_still(tab, 0s)
+  match purpose {
+    :a_move => tab.press_in("Move Grandmother", "space")
+    :a_notice => tab.focus("Dismiss")
+    :an_earlier_stroke => tab.focus(css("#bed"))
+  }
+
+  held = chord.words().list()
+  for key in held { tab.key_down(key) }
+  if not tab.is_visible(role(:button, "Finish")) { hold_still(tab, 0s) }
+  before = (tank_shown(tab), tally_shown(tab))
+  for _ in 0..3 { tab.key_repeat(held[held.size - 1]) }
+  for key in held { tab.key_up(key) }
+  expect tab.is_visible(role(:button, "Finish")) and (tank_shown(tab), tally_shown(tab)) == before
 }

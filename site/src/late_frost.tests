@@ -1,9 +1,7 @@
 // What the page shows when the tank runs out in the last turn.
 import math { tau }
 import test_tabs { BrowserTab, wait }
-import ./helpers/eyes {
-  advice_shown, color_in_bed, is_blue, picture_shown, shares_shown, tally_shown,
-}
+import ./helpers/eyes { advice_shown, color_in_bed, is_blue, picture_shown, shares_shown, tally_shown }
 import ./helpers/hands { go_forward, move_to, open_packet, open_with_word, press_at }
 import ./helpers/kept { put_in_packet }
 import ./rules/figures { Placing, put_up }

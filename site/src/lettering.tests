@@ -1,8 +1,6 @@
 // A word on a trellis.
 import test_tabs { BrowserTab, css, role, wait }
-import ./helpers/eyes {
-  advice_shown, color_in_bed, is_blue, is_green, is_painted, shares_shown, tally_shown, tank_shown,
-}
+import ./helpers/eyes { advice_shown, color_in_bed, is_blue, is_green, is_painted, shares_shown, tally_shown, tank_shown }
 import ./helpers/hands { go_forward, hold_still, open_packet, open_with_word, press_at, sow_posy }
 import ./helpers/kept { put_in_packet }
 import ./rules/figures { Placing, put_up }

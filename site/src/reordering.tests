@@ -1,9 +1,9 @@
-// Changing the queue in the middle of a trellis. A sixth of the largest frame is 432 long.
-import test_tabs { BrowserTab, wait }
+// Changing the queue, mostly in the middle of a trellis. A sixth of the largest frame is 432 long.
+import test_tabs { BrowserTab, open_tab, wait }
 import ./helpers/eyes {
-  advice_shown, picture_shown, queue_shown, shares_shown, tally_shown, tank_shown,
+  advice_shown, bather_shown, picture_shown, queue_shown, shares_shown, tally_shown, tank_shown,
 }
-import ./helpers/hands { drag_to, go_forward, hold_still, open_with_trellis, press_at }
+import ./helpers/hands { drag_to, go_forward, hold_still, open_packet, open_with_trellis, press_at }
 import ./helpers/kept { packet_kept }
 import ./rules/growth { grow }
 import ./rules/plant { Plant }
@@ -24,6 +24,24 @@ fn linger_after(tab: BrowserTab, distance: F64, pause: Duration) {
   press_at(tab, 400.0, 300.0)
   go_forward(tab, distance)
   wait(pause)
+}
+
+test "the queue is reordered by its button, or by dragging" {
+  tab = open_tab("/")
+  tab.click("Send the first to the back")
+  expect queue_shown(tab) == "The Teenager, Mother, Father, Baby, Uncle, Grandmother"
+  drag_to(tab, "Uncle", 1)
+  expect queue_shown(tab) == "Uncle, The Teenager, Mother, Father, Baby, Grandmother"
+}
+
+test "freehand, a new order applies to the next stroke, and not to the one that's running" {
+  tab = open_packet()
+  press_at(tab, 30.0, 300.0)
+  tab.press_in("Send the first to the back", "enter")
+  expect bather_shown(tab) == "Grandmother"
+  tab.pointer_up()
+  press_at(tab, 30.0, 100.0)
+  expect bather_shown(tab) == "The Teenager"
 }
 
 test "Finish follows the new order, and reordering leaves the tank and the bather alone" {

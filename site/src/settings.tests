@@ -1,5 +1,5 @@
 import test_tabs { BrowserTab, css, role, wait }
-import ./helpers/eyes { advice_shown, picture_shown, queue_shown, tank_shown }
+import ./helpers/eyes { advice_shown, bather_shown, picture_shown, queue_shown, tank_shown }
 import ./helpers/hands { drag_to, move_to, open_packet, press_at, sow_posy }
 
 with test_tabs
@@ -108,4 +108,17 @@ test "a spacing that's chosen in the middle of a freehand stroke applies from th
   press_at(tab, 100.0, 300.0)
   move_to(tab, 380.0, 300.0)
   expect tank_shown(tab) == ["232 pints", "Hot. The Teenager is in."]
+}
+
+test "the spacing sets the length of a turn" {
+  tab = open_packet()
+  for (spacing, bather) in [
+    ("Lettering", "Father"), ("Border", "Mother"), ("Wreath", "The Teenager"),
+  ] {
+    tab.click(spacing)
+    press_at(tab, 100.0, 300.0)
+    move_to(tab, 380.0, 300.0)
+    expect bather_shown(tab) == bather
+    tab.pointer_up()
+  }
 }

@@ -1,7 +1,5 @@
 import test_tabs { css, wait }
-import ./helpers/eyes {
-  color_in_bed, is_blue, is_green, is_painted, nothing_sown, tally_shown, tank_shown,
-}
+import ./helpers/eyes { color_in_bed, is_blue, is_green, is_painted, tally_shown }
 import ./helpers/hands { move_to, open_packet, press_at, sow_border, take_shower_away }
 
 with test_tabs
@@ -72,12 +70,4 @@ test "a stroke is sown once when the hose runs out, though the drag goes on" {
   expect is_painted(tab, 400.0, 100.0)
   tab.pointer_up()
   expect tally_shown(tab) == "1 sowing · 24 pints of hot water · 0 cases of frost"
-}
-
-test "the right button doesn't turn the shower on" {
-  tab = open_packet()
-  tab.click(each("None", "Ring"))
-  tab.right_click(css("#bed"))
-  expect tally_shown(tab) == nothing_sown and tab.is_disabled("Undo")
-  expect tank_shown(tab) == ["240 pints", "Hot. The bathroom is free."]
 }

@@ -1,6 +1,8 @@
 import test_tabs { BrowserTab, css, wait }
-import ./helpers/eyes { advice_shown, shares_in_words, tally_shown, tank_shown }
-import ./helpers/hands { hold_still, open_packet, press_at }
+import ./helpers/eyes {
+  advice_shown, bather_shown, shares_in_words, shares_shown, tally_shown, tank_shown,
+}
+import ./helpers/hands { hold_still, move_to, open_packet, press_at }
 
 with test_tabs
 
@@ -71,4 +73,22 @@ test "the last pint is still hot, and goes to whoever is next" {
   expect shares_in_words(tab) == ["239 pints", "1 pint", "0 pints", "0 pints", "0 pints", "0 pints"]
   expect advice_shown(tab)[0] == "Do not sow Mother behind Grandmother."
   expect tally_shown(tab) == "1 sowing · 240 pints of hot water · 4 cases of frost"
+}
+
+test "the tank and the queue show who has had how much, and the tank refills" {
+  tab = open_packet()
+  expect tank_shown(tab) == ["240 pints", "Hot. The bathroom is free."]
+  press_at(tab, 30.0, 300.0)
+  wait(2s)  // The shower runs 50 pints a second, on top of a rinse of 4.
+  move_to(tab, 200.0, 300.0)
+  expect shares_in_words(tab) == ["104 pints", "4 pints"]
+  expect tank_shown(tab) == ["132 pints", "Hot. The Teenager is in."]
+  expect tab.attribute(css(".hot-water"), "height") == "29.7"
+  expect bather_shown(tab) == "The Teenager"
+  wait(3s)
+  expect tank_shown(tab) == ["0 pints", "Stone cold. The Teenager is in."]
+  tab.pointer_up()
+  wait(1s)
+  expect shares_shown(tab) == "104 136 0 0 0 0"
+  expect tank_shown(tab)[0] == "240 pints"
 }

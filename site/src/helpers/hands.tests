@@ -1,6 +1,6 @@
 // Ways for the page tests to open the page and draw. Places are in the bed's own coordinates.
 import test_tabs { BrowserTab, css, open_blank_tab, wait }
-import ./eyes { zoom }
+import ./eyes { tally_shown, zoom }
 
 // At this rate, each frame runs 25 pints, and a long shower is quick to test.
 pub fn open_packet(browser: Str = "tab") -> BrowserTab {
@@ -70,3 +70,11 @@ pub fn drag_to(tab: BrowserTab, name: Str, place: Int) {
 }
 
 pub fn take_shower_away(tab: BrowserTab) { tab.hover("Send the first to the back") }
+
+// The tally after each of so many clicks.
+pub fn tallies_after(tab: BrowserTab, button: Str, clicks: Size) -> List<Text> {
+  List.filled_by(clicks, _ => {
+    tab.click(button)
+    tally_shown(tab)
+  })
+}

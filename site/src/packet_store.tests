@@ -1,13 +1,138 @@
-// What's kept when the browser has little room.
-import json
+// Packets from earlier versions, packets that can't be read, and what's kept in little room.
 import random
 import test_tabs { BrowserTab, TabStorageArea }
-import ./helpers/eyes { nothing_sown, tally_shown, unreadable_notice }
-import ./helpers/hands { hold_still, open_packet, sow_border, sow_posy }
+import ./helpers/eyes { is_painted, nothing_sown, tally_shown, unreadable_notice }
+import ./helpers/hands { hold_still, open_packet, sow_border, sow_posy, tallies_after }
 import ./helpers/kept { packet_kept }
 import ./rules/samples { border_with_pauses, packet_of }
 
 with test_tabs
+
+test "a packet that was kept before diggings up were still opens" {
+  tab = open_packet()
+  strokes = json.encode([border_with_pauses([0])])
+  tab.store(:unsent, "packet", "\{\"strokes\":{strokes}\}", is_heard: false)
+  tab.reload()
+  expect tally_shown(tab) == "1 sowing · 24 pints of hot water · 0 cases of frost"
+  expect tallies_after(tab, "Undo", 1) == [nothing_sown] and tab.is_disabled("Undo")
+}
+
+test "a packet that an earlier version kept is taken up, and stays dug up" {
+  tab = open_packet()
+  tab.store(:local, "packet", json.encode(packet_of([border_with_pauses([0])])), is_heard: false)
+  tab.reload()
+  expect tally_shown(tab) == "1 sowing · 24 pints of hot water · 0 cases of frost"
+  sow_border(tab, 100.0)
+  tab.reload()
+  expect tally_shown(tab) == "2 sowings · 48 pints of hot water · 0 cases of frost"
+  tab.click("Dig it all up")
+  tab.reload()
+  expect tally_shown(tab) == nothing_sown
+}
+
+test "a tab that still has the earlier version is followed until this one's first change" {
+  tab = open_packet()
+  tab.store(:local, "packet", json.encode(packet_of([border_with_pauses([0])])))
+  sow_border(tab, 100.0)
+  tab.store(:local, "packet", json.encode(packet_of([])))
+  expect tally_shown(tab) == "2 sowings · 48 pints of hot water · 0 cases of frost"
+}
+
+test "a saved stroke in which someone skips their turn isn't believed" {
+  tab = open_packet()
+  sow_border(tab, 100.0)
+  text = tab.stored(:unsent, "packet") else panic("it was saved")
+  tab.store(:unsent, "packet", text.replace("uncle", "teenager"))
+  tab.reload()
+  expect tally_shown(tab) == nothing_sown
+}
+
+test "a packet that can't be read gets a notice, and is set aside" {
+  tab = open_packet()
+  sow_posy(tab)
+  tab.store(:unsent, "packet", "nonsense", is_heard: false)
+  tab.reload()
+  expect tally_shown(tab) == nothing_sown and tab.is_visible(unreadable_notice)
+  sow_posy(tab)
+  tab.reload()
+  expect tally_shown(tab) == "1 sowing · 24 pints of hot water · 0 cases of frost"
+  expect not tab.is_visible(unreadable_notice)
+  expect tab.stored(:unsent, "packet.unread") == "nonsense"
+}
+
+type Kept = nothing | empty | sown | cut_short | breaking_a_rule
+
+fn text_of(kept: Kept) -> Text? {
+  sown = json.encode(packet_of([border_with_pauses([0])]))
+  match kept {
+    :nothing => none
+    :empty => json.encode(packet_of([]))
+    :sown => sown
+    :cut_short => sown.first_bytes(100)
+    :breaking_a_rule => sown.replace("uncle", "teenager")
+  }
+}
+
+test "the notice shows, over an empty packet, exactly when the last one kept can't be read" {
+  set_time_limit(3m)
+  tab = open_packet()
+  for earlier in [Kept.nothing, :sown, :cut_short] {
+    for latest in Kept.all {
+      tab.store(:local, "packet", text_of(earlier), is_heard: false)
+      tab.store(:unsent, "packet", text_of(latest), is_heard: false)
+      tab.reload()
+      last = if latest == :nothing { earlier } else { latest }
+      expect (earlier, latest, tab.is_visible(unreadable_notice), tally_shown(tab) != nothing_sown)
+        == (earlier, latest, last is :cut_short | :breaking_a_rule, last == :sown)
+    }
+  }
+}
+
+test "an open tab holds on to its picture when the kept one becomes unreadable" {
+  is_heard = each(true, false)
+  tab = open_packet()
+  sow_border(tab, 300.0, pause: 5s)
+  tab.store(:unsent, "packet", "nonsense", is_heard: is_heard)
+  tab.store(:local, "packet", text_of(:sown), is_heard: is_heard)
+  sow_posy(tab)
+  expect not tab.is_visible(unreadable_notice)
+  tab.reload()
+  expect tally_shown(tab) == "2 sowings · 264 pints of hot water · 5 cases of frost"
+}
+
+test "drawing goes on when the browser can't keep any more" {
+  tab = open_packet()
+  tab.set_storage_full(true)
+  sow_border(tab, 100.0)
+  sow_border(tab, 200.0)
+  expect tally_shown(tab) == "2 sowings · 48 pints of hot water · 0 cases of frost"
+}
+
+test "strokes that couldn't be kept can be undone, and are kept once there's room again" {
+  tab = open_packet()
+  sow_border(tab, 100.0)
+  tab.set_storage_full(true)
+  for y in [200.0, 300.0, 400.0] { sow_border(tab, y) }
+  tab.click("Undo")
+  expect tally_shown(tab) == "3 sowings · 72 pints of hot water · 0 cases of frost"
+  tab.set_storage_full(false)
+  tab.click("Redo")
+  tab.reload()
+  expect tally_shown(tab) == "4 sowings · 96 pints of hot water · 0 cases of frost"
+}
+
+// A tab whose save has failed holds on to its own packet, and doesn't follow the other's.
+test "a stroke can be brought back after a tab that had run out of room has saved over it" {
+  (first, second) = (open_packet(), open_packet())
+  first.set_storage_full(true)
+  sow_border(first, 100.0)
+  first.set_storage_full(false)
+  sow_border(second, 500.0)
+  sow_border(first, 300.0)
+  expect is_painted(second, 400.0, 100.0) and is_painted(second, 400.0, 300.0)
+  for _ in 0..3 { second.press("ctrl+z") }
+  expect is_painted(second, 400.0, 500.0)
+}
 
 const warning = "Your changes couldn't be saved on this device."
 

@@ -1,7 +1,7 @@
-// A press does one thing, so a trellis never ends as a side effect of one.
-import test_tabs { BrowserTab, css, open_blank_tab, role, wait }
-import ./helpers/eyes { nothing_sown, queue_shown, tally_shown, tank_shown }
-import ./helpers/hands { hold_still, open_packet, open_with_trellis }
+// Presses on the picture. A touch only waters, so a trellis never ends as a side effect of one.
+import test_tabs { BrowserTab, css, open_blank_tab, wait }
+import ./helpers/eyes { nothing_sown, tally_shown, tank_shown }
+import ./helpers/hands { open_packet }
 
 with test_tabs
 
@@ -77,45 +77,10 @@ test "on any screen, a touch on the picture only waters" {
   }
 }
 
-test "Escape calls off a move however long it's held, and a fresh press abandons the stroke" {
-  tab = open_with_trellis("Frame")
-  hold_still(tab, 1s)
-  tab.press_in("Move Grandmother", "space")
-  tab.press("down")
-  expect tab.attribute("Move Grandmother", "aria-pressed") == "true"
-  tab.key_down("escape")
-  for _ in 0..3 { tab.key_repeat("escape") }
-  tab.key_up("escape")
-  expect tab.attribute("Move Grandmother", "aria-pressed") == "false"
-  expect queue_shown(tab) == "Grandmother, The Teenager, Mother, Father, Baby, Uncle"
-  expect tank_shown(tab) == ["186 pints", "Hot. Grandmother is in."]
-  tab.press("escape")
-  expect tank_shown(tab) == ["240 pints", "Hot. The bathroom is free."]
-  expect tally_shown(tab) == nothing_sown
-}
-
-// What a key may have been pressed for, before it begins to repeat.
-type Purpose = a_move | a_notice | an_earlier_stroke
-
-test "a key that's held down never ends a trellis, whatever it was pressed for" {
-  set_time_limit(2m)
-  (purpose, keys) = (each(Purpose.all), each("escape", "enter", "space", "ctrl z"))
+test "the right button doesn't turn the shower on" {
   tab = open_packet()
-  tab.store(:unsent, "packet", "nonsense", is_heard: false)
-  tab.reload()
-  tab.click("Frame")
-  hold_still(tab, 0s)
-  match purpose {
-    :a_move => tab.press_in("Move Grandmother", "space")
-    :a_notice => tab.focus("Dismiss")
-    :an_earlier_stroke => tab.focus(css("#bed"))
-  }
-
-  held = keys.words().list()
-  for key in held { tab.key_down(key) }
-  if not tab.is_visible(role(:button, "Finish")) { hold_still(tab, 0s) }
-  before = (tank_shown(tab), tally_shown(tab))
-  for _ in 0..3 { tab.key_repeat(held[held.size - 1]) }
-  for key in held { tab.key_up(key) }
-  expect tab.is_visible(role(:button, "Finish")) and (tank_shown(tab), tally_shown(tab)) == before
+  tab.click(each("None", "Ring"))
+  tab.right_click(css("#bed"))
+  expect tally_shown(tab) == nothing_sown and tab.is_disabled("Undo")
+  expect tank_shown(tab) == ["240 pints", "Hot. The bathroom is free."]
 }
