@@ -1,16 +1,23 @@
 // What the page shows when the tank runs out in the last turn.
 import math { tau }
-import test_tabs { BrowserTab, wait }
-import ./helpers/eyes { advice_shown, color_in_bed, is_blue, picture_shown, shares_shown, tally_shown }
+import random
+import test_tabs { BrowserTab, TestColor, wait }
+import ./helpers/bitmap { Bitmap, read_png }
+import ./helpers/downloads { saved_picture }
+import ./helpers/eyes {
+  advice_shown, color_in_bed, is_blue, picture_shown, shares_shown, tally_shown,
+}
 import ./helpers/hands { go_forward, move_to, open_packet, open_with_word, press_at }
 import ./helpers/kept { put_in_packet }
-import ./rules/figures { Placing, put_up }
+import ./helpers/screen { Screenshots, open_at_full_size, packet_shown }
+import ./rules/figures { Placing, frame, put_up, ring }
 import ./rules/point { Point }
-import ./rules/samples { line_through }
-import ./rules/stroke { Spacing }
-import ./rules/word { spelled }
+import ./rules/samples { line_through, queue_from, running_dry, watered }
+import ./rules/stroke { Spacing, Stroke }
+import ./rules/word { Word, spelled }
 
 with test_tabs
+with Screenshots = process("helpers/screenshots.py")
 
 // The last bather empties the tank at (690, 300), and the line then goes on through these places.
 fn sow_and_go_on(tab: BrowserTab, places: [(F64, F64)]) {
@@ -130,4 +137,90 @@ test "emptying the tank just short of a word's end shows frost beside the last f
   end = wire.steps[wire.steps.size - 1]
   blue = blue_spots_near(tab, Point(F64(end.x), F64(end.y)))
   expect if steps_short > 0 { blue >= 2 } else { blue == 0 }
+}
+
+test "a short late frost shows in front of the bloom beside it" {
+  wire = put_up(frame(), Placing { size: 100 })
+  var stroke = watered(wire, [])
+  stroke.steps[stroke.steps.size - 7].water = 240
+  tab = open_packet()
+  put_in_packet(tab, [stroke])
+  expect is_blue(color_in_bed(tab, 55.0, 43.0))  // It's a twig, just clear of the crystal.
+}
+
+// Frost is reported exactly when it can be plainly seen, so the rest of these count its pixels.
+// This is a patch 12 units square. A head is about 40 across.
+const plainly_seen = 144
+
+// Tepid leaves are blue too, but they never have just the color of bark or of ice.
+fn is_bark_or_ice(color: TestColor) -> Bool {
+  (color.r, color.g, color.b) is (95, 140, 207) | (207, 255, 255)
+}
+
+fn area_of(packet: Bitmap, is_frost: fn(TestColor) -> Bool) -> Int {
+  zoom = packet.width / 900
+  var count = 0
+  for y in 206 * zoom..826 * zoom {
+    for x in 40 * zoom..860 * zoom {
+      if is_frost(packet.color(x, y)) { count += 1 }
+    }
+  }
+
+  count / (zoom * zoom)
+}
+
+fn expect_as_reported(tab: BrowserTab, what: Str, stroke: Stroke, is_frost: fn(TestColor) -> Bool) {
+  put_in_packet(tab, [stroke])
+  area = area_of(packet_shown(tab), is_frost)
+  is_reported = not tally_shown(tab).ends_with("0 cases of frost")
+  is_right = if is_reported { area >= plainly_seen } else { area <= 10 }
+  complaint = if is_right { "" } else { "{what} shows {area}" }
+  expect complaint == ""
+}
+
+const words: List<Word> = ["BIRTHDAY", "HELLO", "I", "HI", "MUM", "888", "LILLIPUT", "JOB", "5 0 7"]
+
+test "any word shows its late frost, however short, at any size and spacing" {
+  set_time_limit(3m)
+  spacing = each(Spacing.all)
+  var dice = random.new(Int(spacing))
+  tab = open_at_full_size()
+  for word in words {
+    for cold_steps in [1, dice.below(13)] {
+      size = [0, 25, 75, 100][dice.below(4)]
+      placing = Placing { size, across: 50 * dice.below(3), down: 50 * dice.below(3) }
+      var stroke = watered(put_up(spelled(word), placing), [], spacing: spacing)
+      stroke.queue = queue_from(dice.below(6))
+      stroke.steps[0].water = [0, 0, 150, 215][dice.below(4)]
+      what = "{word} at {size} with {cold_steps} cold steps"
+      expect_as_reported(tab, what, running_dry(stroke, cold_steps), is_bark_or_ice)
+    }
+  }
+}
+
+test "so do the smallest ring and frame, and a line that ends behind its own faces" {
+  set_time_limit(3m)
+  spacing = each(Spacing.all)
+  tab = open_at_full_size()
+  scribble =
+    line_through(List.filled_by(60, i => (400.0 + 30.0 * F64(i % 2), 300.0, 0)), spacing: spacing)
+  for (name, stroke) in [
+    ("A ring", watered(put_up(ring(), Placing { size: 0 }), [], spacing: spacing)),
+    ("A frame", watered(put_up(frame(), Placing { size: 0 }), [], spacing: spacing)),
+    ("A scribble", scribble),
+  ] {
+    for cold_steps in [0, 1, 4, 40] {
+      // None of these is tepid, and a thin twig has few pixels of its own exact color.
+      what = "{name} with {cold_steps} cold steps"
+      expect_as_reported(tab, what, running_dry(stroke, cold_steps), is_blue)
+    }
+  }
+}
+
+test "the saved picture shows one cold step too" {
+  set_time_limit(2m)
+  stroke = watered(put_up(spelled("BIRTHDAY"), Placing {}), [], spacing: :wreath)
+  tab = open_packet()
+  put_in_packet(tab, [running_dry(stroke, 1)])
+  expect area_of(read_png(saved_picture(tab)), is_bark_or_ice) >= plainly_seen
 }

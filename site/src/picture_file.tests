@@ -4,9 +4,11 @@ import ./helpers/downloads { next_download, saved_picture }
 import ./helpers/eyes { advice_shown, is_painted, tally_shown }
 import ./helpers/hands { move_to, open_packet, press_at, sow_border }
 import ./helpers/kept { put_in_packet }
+import ./helpers/screen { Screenshots, open_at_print_size, packet_shown }
 import ./rules/samples { border_with_pauses, line_through, tangle }
 
 with test_tabs
+with Screenshots = process("helpers/screenshots.py")
 
 test "the packet is saved as a PNG of what's been drawn, which Undo restores byte for byte" {
   set_time_limit(2m)
@@ -135,4 +137,28 @@ test "asking again leaves a stroke that's under way alone, and so does the downl
   tab.pointer_up()
   expect is_painted(tab, 700.0, 100.0) and tally_shown(tab).starts_with("2 sowings")
   expect tab.downloads().size == 1 and tab.is_enabled("Save as a picture")
+}
+
+// These leave out a little of the blank margin, where the page's labels cast a shadow.
+fn title(picture: Bitmap) -> Bitmap { picture.crop(8, 0, 1784, 412) }
+
+fn bed(picture: Bitmap) -> Bitmap { picture.crop(8, 412, 1784, 1240) }
+
+fn advice(picture: Bitmap) -> Bitmap { picture.crop(8, 1652, 1784, 448) }
+
+// The saved picture is painted afresh, so this compares it with the page.
+test "the saved picture is what the page shows, before and after an Undo" {
+  set_time_limit(3m)
+  tab = open_at_print_size()
+  put_in_packet(tab, tangle(7))
+  for _ in 0..2 {
+    wait(20s)  // The painting ends, and any toast goes from in front of the title.
+    (shown, saved) = (packet_shown(tab), read_png(saved_picture(tab)))
+    expect pixels_differing(title(shown), title(saved)) == 0
+    expect pixels_differing(advice(shown), advice(saved)) == 0
+
+    // On the page the plants have a canvas of their own, so their soft edges round differently.
+    expect pixels_differing(bed(shown), bed(saved), leeway: 4) == 0
+    tab.click("Undo")
+  }
 }

@@ -1,7 +1,14 @@
-// What the plants look like on the page.
+// What the plants look like on the page, freehand and on a trellis.
 import test_tabs { TestColor, wait }
 import ./helpers/eyes { color_in_bed, is_painted }
 import ./helpers/hands { face_x, move_to, open_packet, press_at, sow_border }
+import ./helpers/kept { put_in_packet }
+import ./rules/figures { Placing, frame, put_up }
+import ./rules/growth { grow }
+import ./rules/point { Point }
+import ./rules/samples { watered }
+import ./rules/wire { Wire }
+import ./rules/word { spelled }
 
 with test_tabs
 
@@ -80,4 +87,49 @@ test "a face stays by its hot water while the line goes on, afterwards, and afte
   expect hex(color_in_bed(tab, 660.0, 304.0)) == nose
   tab.reload()
   expect hex(color_in_bed(tab, 660.0, 304.0)) == nose
+}
+
+test "stems go all round a frame, into its corners and from each turn to the next" {
+  set_time_limit(2m)
+  pauses = each([0, 0], [0, 240])
+  wire = put_up(frame(), Placing { size: 100 })
+  tab = open_packet()
+  put_in_packet(tab, [watered(wire, pauses, spacing: :lettering)])
+  for (x, y) in [(36.0, 36.0), (784.0, 36.0), (784.0, 584.0), (36.0, 584.0)] {
+    expect is_painted(tab, x, y)
+  }
+
+  for (x, y) in [(465.0, 36.0), (784.0, 149.0), (784.0, 581.0), (355.0, 584.0), (36.0, 471.0)] {
+    expect is_painted(tab, x, y)
+  }
+}
+
+test "neither leaves nor twigs cross a gap in the middle of a turn" {
+  pauses = each([0], [240])
+  wire =
+    Wire([[Point(100.0, 100.0), Point(700.0, 100.0)], [Point(700.0, 500.0), Point(160.0, 500.0)]])
+  tab = open_packet()
+  put_in_packet(tab, [watered(wire, pauses, spacing: :lettering)])
+  expect is_painted(tab, 699.0, 100.0) and is_painted(tab, 699.0, 500.0)
+  expect [200.0, 300.0, 400.0].all(
+    y => not is_painted(tab, 700.0, y) and not is_painted(tab, 697.0, y)
+  )
+}
+
+test "nothing but a bloom comes between one letter and the next" {
+  set_time_limit(3m)
+  pauses = each([60, 60], [0, 240])
+  stroke = watered(put_up(spelled("HNHN"), Placing { size: 100 }), pauses, spacing: :wreath)
+  tab = open_packet()
+  put_in_packet(tab, [stroke])
+  plants = grow(stroke)
+
+  // A letter is 126 wide, and the next begins 207 further on.
+  for x in [202.5, 410.0, 617.5] {
+    for y in 147..=473 by 18 {
+      at = Point(x, F64(y))
+      if plants.any(plant => (plant.face - at).length() < 1.7 * plant.bloom_radius()) { continue }
+      expect not is_painted(tab, at.x, at.y)
+    }
+  }
 }

@@ -1,14 +1,19 @@
 // Changing the queue, mostly in the middle of a trellis. A sixth of the largest frame is 432 long.
 import test_tabs { BrowserTab, open_tab, wait }
+import ./helpers/bitmap { pixels_differing }
 import ./helpers/eyes {
   advice_shown, bather_shown, picture_shown, queue_shown, shares_shown, tally_shown, tank_shown,
 }
 import ./helpers/hands { drag_to, go_forward, hold_still, open_packet, open_with_trellis, press_at }
 import ./helpers/kept { packet_kept }
+import ./helpers/screen { Screenshots, open_at_print_size, shown_with_no_wire }
+import ./rules/figures { Placing, put_up }
 import ./rules/growth { grow }
 import ./rules/plant { Plant }
+import ./rules/word { spelled }
 
 with test_tabs
+with Screenshots = process("helpers/screenshots.py")
 
 const uncle_second = "Grandmother, Uncle, The Teenager, Mother, Father, Baby"
 
@@ -155,4 +160,44 @@ test "another tab's queue doesn't reorder this tab's stroke" {
   drag_to(second, "Baby", 2)
   first.click("Finish")
   expect along_the_wire(first) == uncle_second
+}
+
+// It has been tapped already. This goes to the middle of the second turn, and lingers there.
+fn water_hello(tab: BrowserTab) {
+  wire = put_up(spelled("HELLO"), Placing {})
+  press_at(tab, 400.0, 300.0)
+  go_forward(tab, 1.5 * wire.step_length * F64(wire.trellis.steps_per_turn))
+  wait(1s)
+  tab.pointer_up()
+}
+
+test "a word that's reordered twice is one sowing, and just as if it had begun in that order" {
+  set_time_limit(3m)
+  new_order = "Grandmother, Uncle, Baby, The Teenager, Mother, Father"
+  tab = open_at_print_size()
+  tab.click("Word")
+  tab.type("Your word", "hello")
+  hold_still(tab, 0s)
+  drag_to(tab, "Uncle", 2)
+  water_hello(tab)
+  expect tank_shown(tab) == ["182 pints", "Hot. Uncle is in."]
+  drag_to(tab, "Baby", 3)
+  tab.click("Finish")
+  expect advice_shown(tab)[0] == "No frost, but keep an eye on Uncle."
+  expect tally_shown(tab) == "1 sowing · 74 pints of hot water · 0 cases of frost"
+  reordered = shown_with_no_wire(tab)
+  tab.click("Undo")
+  expect tab.is_disabled("Undo") and queue_shown(tab) == new_order
+  tab.click("Redo")
+  expect pixels_differing(shown_with_no_wire(tab), reordered) == 0
+  tab.reload()
+  expect pixels_differing(shown_with_no_wire(tab), reordered) == 0 and queue_shown(tab) == new_order
+
+  tab.click("Dig it all up")
+  tab.click("Word")
+  tab.type("Your word", "hello")
+  hold_still(tab, 0s)
+  water_hello(tab)
+  tab.click("Finish")
+  expect pixels_differing(shown_with_no_wire(tab), reordered) == 0
 }

@@ -1,5 +1,8 @@
 import test_tabs { BrowserTab, becomes_true, css, wait }
-import ./helpers/eyes { advice_shown, bather_shown, color_in_bed, is_green, is_painted, queue_shown, shares_in_words, shares_shown, tally_shown, tank_shown }
+import ./helpers/eyes {
+  advice_shown, bather_shown, color_in_bed, is_green, is_painted, queue_shown, shares_in_words,
+  shares_shown, tally_shown, tank_shown,
+}
 import ./helpers/hands { hold_still, open_packet, open_with_trellis }
 import ./rules/stroke { Spacing }
 

@@ -1,10 +1,13 @@
-// Putting up a trellis.
-import test_tabs { BrowserTab, css }
+// Putting up a trellis, and what becomes of it afterwards.
+import test_tabs { BrowserTab, css, wait }
+import ./helpers/bitmap { pixels_differing }
 import ./helpers/downloads { saved_picture }
-import ./helpers/eyes { is_painted }
-import ./helpers/hands { open_packet, sow_border }
+import ./helpers/eyes { is_painted, tally_shown }
+import ./helpers/hands { go_forward, open_packet, press_at, sow_border, sow_posy }
+import ./helpers/screen { Screenshots, open_at_print_size, packet_shown, shown_with_no_wire }
 
 with test_tabs
+with Screenshots = process("helpers/screenshots.py")
 
 fn shape_shown(tab: BrowserTab) -> List<Text> {
   tab.texts(css("[aria-label=Trellis] [aria-pressed=true]"))
@@ -72,4 +75,38 @@ test "the shapes share the sliders, which outlast None as the word does, but not
   tab.click("Word")
   expect sliders_shown(tab) == ["75", "50", "50"] and tab.value("Your word") == ""
   expect tab.is_visible("Type a word.")
+}
+
+fn water_ring(tab: BrowserTab, presses: Int) {
+  tab.click("Ring")
+  for _ in 0..presses {
+    press_at(tab, 400.0, 300.0)
+    go_forward(tab, 300.0)
+    wait(500ms)
+    tab.pointer_up()
+  }
+}
+
+test "a trellis is one sowing and one Undo, and changing the wire afterwards doesn't alter it" {
+  set_time_limit(3m)
+  tab = open_at_print_size()
+  sow_posy(tab)
+  posy = shown_with_no_wire(tab)
+  water_ring(tab, 2)
+  tab.click("Undo")
+  expect tally_shown(tab) == "1 sowing · 24 pints of hot water · 0 cases of frost"
+  expect pixels_differing(shown_with_no_wire(tab), posy) == 0
+
+  water_ring(tab, 3)
+  tab.click("Finish")
+  expect tally_shown(tab) == "2 sowings · 123 pints of hot water · 0 cases of frost"
+  both = shown_with_no_wire(tab)
+  tab.click("Undo")
+  expect pixels_differing(shown_with_no_wire(tab), posy) == 0
+  tab.click("Redo")
+  tab.click("Frame")
+  tab.type("Size", "10")
+  tab.reload()
+  wait(2s)
+  expect pixels_differing(packet_shown(tab), both) == 0
 }

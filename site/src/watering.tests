@@ -1,7 +1,12 @@
 // Watering a trellis. A sixth of the largest frame is 432 long.
 import test_tabs { BrowserTab, css, role, wait }
-import ./helpers/eyes { advice_shown, color_in_bed, is_blue, is_painted, nothing_sown, shares_shown, tally_shown, tank_shown }
-import ./helpers/hands { go_forward, hold_still, move_to, open_packet, open_with_trellis, press_at, sow_posy }
+import ./helpers/eyes {
+  advice_shown, color_in_bed, is_blue, is_painted, nothing_sown, shares_shown, tally_shown,
+  tank_shown,
+}
+import ./helpers/hands {
+  go_forward, hold_still, move_to, open_packet, open_with_trellis, press_at, sow_posy,
+}
 
 with test_tabs
 

@@ -1,7 +1,7 @@
 // Every pixel of the packet, as it is on the screen. Tests that use this need `--scripts`.
-import test_tabs { BrowserTab, css }
+import test_tabs { BrowserTab, css, wait }
 import ./bitmap { Bitmap, read_png }
-import ./hands { open_packet }
+import ./hands { open_packet, take_shower_away }
 
 pub port Screenshots {
   free_name() -> Text
@@ -31,4 +31,12 @@ pub fn packet_shown(tab: BrowserTab) -> Bitmap {
     it => (it * ratio).round().to_int_clamped()
   ) else panic("there are four")
   whole.crop(x, y, width, height)
+}
+
+// The packet with the wire taken down, and the shower out of the way.
+pub fn shown_with_no_wire(tab: BrowserTab) -> Bitmap {
+  tab.click("None")
+  take_shower_away(tab)
+  wait(2s)
+  packet_shown(tab)
 }

@@ -1,12 +1,10 @@
 // A word on a trellis.
 import test_tabs { BrowserTab, css, role, wait }
-import ./helpers/eyes { advice_shown, color_in_bed, is_blue, is_green, is_painted, shares_shown, tally_shown, tank_shown }
+import ./helpers/eyes {
+  advice_shown, color_in_bed, is_blue, is_green, is_painted, shares_shown, tally_shown, tank_shown,
+}
 import ./helpers/hands { go_forward, hold_still, open_packet, open_with_word, press_at, sow_posy }
-import ./helpers/kept { put_in_packet }
 import ./rules/figures { Placing, put_up }
-import ./rules/growth { grow }
-import ./rules/point { Point }
-import ./rules/samples { watered }
 import ./rules/word { spelled }
 
 with test_tabs
@@ -33,24 +31,6 @@ test "HELLO runs from blooms to twigs" {
   // The H's first upright, the second L's foot, and the far side of the O.
   expect is_green(color_in_bed(tab, 36.0, 250.0))
   expect is_blue(color_in_bed(tab, 605.0, 438.0)) and is_blue(color_in_bed(tab, 784.0, 310.0))
-}
-
-test "nothing but a bloom comes between one letter and the next" {
-  set_time_limit(3m)
-  pauses = each([60, 60], [0, 240])
-  stroke = watered(put_up(spelled("HNHN"), Placing { size: 100 }), pauses, spacing: :wreath)
-  tab = open_packet()
-  put_in_packet(tab, [stroke])
-  plants = grow(stroke)
-
-  // A letter is 126 wide, and the next begins 207 further on.
-  for x in [202.5, 410.0, 617.5] {
-    for y in 147..=473 by 18 {
-      at = Point(x, F64(y))
-      if plants.any(plant => (plant.face - at).length() < 1.7 * plant.bloom_radius()) { continue }
-      expect not is_painted(tab, at.x, at.y)
-    }
-  }
 }
 
 test "a word is put up in capitals, and anything else gets a complaint and grows nothing" {
