@@ -1,4 +1,6 @@
+import ./samples { Picks, alphabet, word_from, word_of }
 import ./stroke { Step }
+import ./word { spelled }
 
 fn start(step: Step) -> Point { Point(F64(step.x), F64(step.y)) }
 
@@ -58,7 +60,7 @@ fn measured(bends: [Bend]) -> List<(Point, F64)> {
 
 // Each step begins and ends on the figure, within half a step of where an exact share would. So a
 // turn is within a step of a sixth. Rounding to whole units, and measuring, may add one more unit.
-pub fn expect_even_steps(figure: Figure, placing: Placing) {
+fn expect_even_steps(figure: Figure, placing: Placing) {
   (wire, points) = (put_up(figure, placing), measured(placed(figure, placing)))
   share = points[points.size - 1].1 / F64(wire.steps.size)
   expect share <= 6.001 and (wire.step_length - share).abs() < 0.001
@@ -80,4 +82,31 @@ test "a ring or a frame is inside the bed and evenly shared, wherever the slider
   placing: Placing,
 ) {
   expect_even_steps(if is_ring { ring() } else { frame() }, placing)
+}
+
+// A letter that's repeated makes the longest wires, and the smallest size the shortest bends.
+test "every letter fits the bed and the hose, however often it's repeated" {
+  set_time_limit(2m)
+  letter = each(alphabet.bytes)
+  for count in 1..=8 {
+    figure = spelled(word_of("{Char(letter)}".repeat(count)))
+    for percent in [0, 100] {
+      expect_even_steps(figure, Placing { size: percent, across: percent, down: percent })
+    }
+  }
+}
+
+test "any word is inside the bed and evenly shared, wherever the sliders are" (
+  picks: Picks,
+  placing: Placing,
+) {
+  expect_even_steps(spelled(word_from(picks)), placing)
+}
+
+test "a short bend may be one long step, and the turns are still even" {
+  expect_even_steps(spelled("3WO"), Placing { size: 5, across: 0, down: 0 })
+}
+
+test "the widest word that's short of wire still fits once it's enlarged" {
+  expect_even_steps(spelled(each("I      I", "L      L")), Placing { size: 0, across: 100 })
 }

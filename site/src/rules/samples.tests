@@ -1,10 +1,11 @@
-// Strokes for other tests to use.
+// Strokes and words for other tests to use.
 import ./family { Queue, usual_queue }
 import ./packet { Packet }
 import ./point { Point }
 import ./stroke { BedX, BedY, Spacing, Stroke }
 import ./watering { Watering }
 import ./wire { Wire }
+import ./word { Word, read_word }
 
 // A straight border, with a pause for this many pints in the middle of each turn. The line ends at
 // the last pause.
@@ -117,4 +118,20 @@ pub fn running_dry(take stroke: Stroke, cold_steps: Int) -> Stroke {
   last_warm = stroke.steps.size - 1 - cold_steps
   stroke.steps[last_warm].water = 240
   stroke
+}
+
+pub const alphabet = "ABCDEFGHIJKLMNOPQRSTUVWXYZ0123456789"
+
+pub fn word_of(text: Str) -> Word {
+  :word(word) = read_word(text) else panic("it's a word")
+  word
+}
+
+// Any word at all, for a test to take as a parameter and give to `word_from`.
+pub type Picks = List<u8> where 1 <= it.size <= 8
+
+pub fn word_from(picks: Picks) -> Word {
+  letters =
+    picks.map(pick => if pick >= 216 { " " } else { "{Char(alphabet[pick % 36])}" }).join("")
+  word_of(if letters.is_blank() { "I" } else { letters })
 }
