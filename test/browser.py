@@ -1,4 +1,6 @@
 # Opens the built site in a real Chromium, for mishaps that a page test can't cause.
+import contextlib
+import functools
 import http.server
 import json
 import os
@@ -6,8 +8,12 @@ import pathlib
 import shutil
 import signal
 import subprocess
+import tempfile
 import threading
 import time
+
+# Where the page's storage puts the packet in localStorage.
+packet_key = "stet-account/:unsent/packet"
 
 
 class Site(http.server.SimpleHTTPRequestHandler):
@@ -18,10 +24,25 @@ class Site(http.server.SimpleHTTPRequestHandler):
         pass
 
 
-def serve_site():
+# The site is served from the first time that this is asked.
+@functools.cache
+def site_address():
     server = http.server.ThreadingHTTPServer(("127.0.0.1", 0), Site)
     threading.Thread(target=server.serve_forever, daemon=True).start()
     return f"http://127.0.0.1:{server.server_port}/"
+
+
+def new_profile():
+    return tempfile.TemporaryDirectory(ignore_cleanup_errors=True)
+
+
+@contextlib.contextmanager
+def open_page(profile=None, first_script=""):
+    """Gives a browser that has the page open. It has a new profile, unless it's given one."""
+    with contextlib.nullcontext(profile) if profile else new_profile() as folder:
+        with Browser(folder) as browser:
+            browser.visit(first_script)
+            yield browser
 
 
 def expect_soon(what, read, expected, seconds=30):
@@ -79,13 +100,13 @@ class Browser:
         answer = self.call("Runtime.evaluate", expression=script, returnByValue=True)
         return answer["result"].get("value")
 
-    def visit(self, address, first_script=""):
+    def visit(self, first_script=""):
         target = self.call("Target.createTarget", url="about:blank")
         self.session = self.call("Target.attachToTarget", flatten=True, **target)
         self.call("Page.enable")
         self.call("Browser.setDownloadBehavior", behavior="allow", downloadPath=str(self.downloads))
         self.call("Page.addScriptToEvaluateOnNewDocument", source=first_script)
-        self.call("Page.navigate", url=address)
+        self.call("Page.navigate", url=site_address())
         self.wait_for_page()
 
     def reload(self):

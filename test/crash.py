@@ -1,14 +1,11 @@
 #!/usr/bin/env python3
 # The packet, and the one that was dug up before it, outlast a browser that's killed.
-import tempfile
 import time
 
-from browser import Browser, expect_soon, serve_site
+from browser import expect_soon, new_profile, open_page
 
-address = serve_site()
-with tempfile.TemporaryDirectory(ignore_cleanup_errors=True) as profile:
-    with Browser(profile) as browser:
-        browser.visit(address)
+with new_profile() as profile:
+    with open_page(profile) as browser:
         for y in [200, 400]:
             browser.sow_border(y)
         browser.click("Dig it all up")
@@ -18,8 +15,7 @@ with tempfile.TemporaryDirectory(ignore_cleanup_errors=True) as profile:
         tally = browser.tally()
         time.sleep(3)
 
-    with Browser(profile) as browser:
-        browser.visit(address)
+    with open_page(profile) as browser:
         expect_soon("After the crash", browser.tally, tally)
         browser.undo(4)
         expect_soon("What was dug up", browser.sowings, "2 sowings")

@@ -2,9 +2,8 @@
 # The picture comes back after the browser has wiped its canvases.
 import time
 import zlib
-from tempfile import TemporaryDirectory
 
-from browser import Browser, expect_soon, serve_site
+from browser import expect_soon, open_page
 
 # Does what Chromium does when the GPU is reset, since the tests' machine may not have one.
 graphics = """
@@ -63,8 +62,7 @@ def expect_to_outlast_reset(what, read):
     expect_soon(what, read, before)
 
 
-with TemporaryDirectory(ignore_cleanup_errors=True) as profile, Browser(profile) as browser:
-    browser.visit(serve_site(), first_script=graphics)
+with open_page(first_script=graphics) as browser:
     expect_to_outlast_reset("An empty packet", every_canvas)
 
     for y in range(100, 600, 100):

@@ -1,8 +1,6 @@
 #!/usr/bin/env python3
 # Packets that fill the browser's storage, at their real size.
-from tempfile import TemporaryDirectory
-
-from browser import Browser, expect_soon, serve_site
+from browser import expect_soon, open_page, packet_key
 
 nothing_sown = "Contents: six relatives. Towels included."
 couldnt_save = "be saved on this device."
@@ -47,12 +45,11 @@ def dig_up_more_than_was_kept(browser):
 def draw_after_damage(browser, sowings):
     put_up_largest_word(browser)
     sow_word(browser)
-    key = "stet-account/:unsent/packet"
     length = browser.run(f"""{{
-      const packet = JSON.parse(localStorage['{key}'])
+      const packet = JSON.parse(localStorage['{packet_key}'])
       packet.strokes = Array({sowings}).fill(packet.strokes[0])
-      localStorage['{key}'] = JSON.stringify(packet).slice(0, -20)
-      localStorage['{key}'].length
+      localStorage['{packet_key}'] = JSON.stringify(packet).slice(0, -20)
+      localStorage['{packet_key}'].length
     }}""")
     browser.reload()
     expect_soon("The notice", lambda: browser.shows(unreadable), True)
@@ -64,16 +61,13 @@ def draw_after_damage(browser, sowings):
     browser.reload()
     expect_soon("The next visit", browser.tally, "1 sowing · 24 pints of hot water · 0 cases of frost")
     expect_soon("Its notice", lambda: browser.shows(unreadable), False, seconds=0)
-    expect_soon("Set aside", lambda: browser.run(f"localStorage['{key}.unread']?.length"), length)
+    set_aside = f"localStorage['{packet_key}.unread']?.length"
+    expect_soon("Set aside", lambda: browser.run(set_aside), length)
 
 
-def in_new_browser(case, *args):
-    with TemporaryDirectory(ignore_cleanup_errors=True) as profile, Browser(profile) as browser:
-        browser.visit(address)
-        case(browser, *args)
+with open_page() as browser:
+    dig_up_more_than_was_kept(browser)
 
-
-address = serve_site()
-in_new_browser(dig_up_more_than_was_kept)
-in_new_browser(draw_after_damage, 80)
-in_new_browser(draw_after_damage, 143)
+for sowings in [80, 143]:
+    with open_page() as browser:
+        draw_after_damage(browser, sowings)

@@ -1,8 +1,6 @@
 #!/usr/bin/env python3
 # With no room for both, the present picture is kept, and not the one that was dug up.
-from tempfile import TemporaryDirectory
-
-from browser import Browser, expect_soon, serve_site
+from browser import expect_soon, open_page
 
 fill_storage = """
   for (let kept = "", size = 1 << 24; size > 0; size >>= 1) {
@@ -16,7 +14,7 @@ fill_storage = """
 
 def expect_next_visit(what, undos, sowings):
     first_tab = browser.session
-    browser.visit(address)
+    browser.visit()
     browser.undo(undos)
     expect_soon(what, browser.sowings, sowings)
     browser.call("Page.close")
@@ -24,9 +22,7 @@ def expect_next_visit(what, undos, sowings):
     browser.call("Page.bringToFront")
 
 
-address = serve_site()
-with TemporaryDirectory(ignore_cleanup_errors=True) as profile, Browser(profile) as browser:
-    browser.visit(address)
+with open_page() as browser:
     for y in [100, 300, 500]:
         browser.sow_border(y)
     browser.click("Dig it all up")

@@ -2,9 +2,8 @@
 # The page goes on answering while a large picture is saved. A page test's clock stands still while
 # the page works, so it can't tell.
 import json
-from tempfile import TemporaryDirectory
 
-from browser import Browser, expect_soon, serve_site
+from browser import expect_soon, open_page, packet_key
 
 queue = ["grandmother", "teenager", "mother", "father", "baby", "uncle"]
 
@@ -15,7 +14,7 @@ def steaming_border(y):
 
 
 packet = json.dumps({"strokes": [steaming_border(10 * i) for i in range(60)]})
-first_script = f"localStorage['stet-account/:unsent/packet'] = '{packet}'" + """
+first_script = f"localStorage['{packet_key}'] = '{packet}'" + """
   addEventListener("keydown", event => window.lastKey = event, true)
 
   window.timeFrames = () => {
@@ -31,8 +30,7 @@ first_script = f"localStorage['stet-account/:unsent/packet'] = '{packet}'" + """
   }
 """
 
-with TemporaryDirectory(ignore_cleanup_errors=True) as profile, Browser(profile) as browser:
-    browser.visit(serve_site(), first_script=first_script)
+with open_page(first_script=first_script) as browser:
     expect_soon("The packet", browser.sowings, "60 sowings")
     browser.run("document.querySelector('button.primary').focus()")
     browser.click("Save as a picture")
