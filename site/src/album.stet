@@ -16,10 +16,10 @@ pub live can_redo = @draft.can_redo()
 
 pub fn sow(stroke: Stroke) { change(it => it.sow(Frozen.of(stroke))) }
 
-pub fn clear() {
+pub fn dig_up() {
   // Digging up never loses a stroke that was kept, even one that this tab doesn't show.
   if @store.take_missed() is some(missed) { @draft.take_up(@packet.on_top_of(missed)) }
-  change(it => it.clear())
+  change(it => it.dig_up())
 }
 
 pub fn undo() { change(it => it.undo()) }

@@ -5,7 +5,7 @@ import ./album
 import ./picture_file
 import ./shower
 
-pub type Command = undo | redo | clear | save | abandon | finish
+pub type Command = undo | redo | dig_up | save | abandon | finish
 
 const keys: List<shortcuts.Command<Command>> = [
   shortcuts.Command { id: :undo, label: "Undo", keys: "mod+z" },
@@ -35,7 +35,7 @@ pub fn can_run(command: Command) -> Bool {
   match command {
     :undo => album.can_undo or shower.is_under_way
     :redo => album.can_redo and not shower.is_under_way
-    :clear => has_finished_picture()
+    :dig_up => has_finished_picture()
     :save => has_finished_picture() and not picture_file.save.running
     :abandon => shower.is_under_way
     :finish => shower.is_on_trellis
@@ -53,7 +53,7 @@ pub fn run(command: Command) {
   match command {
     :undo => if not was_drawing { album.undo() }
     :redo => album.redo()
-    :clear => album.clear()
+    :dig_up => album.dig_up()
     :save => picture_file.save(album.packet)
     :abandon => {}
     :finish => shower.finish()

@@ -164,10 +164,10 @@ test "whatever the room, and whatever went before, digging up loses no stroke th
   var dice = random.new(seed)
   borders = 1 + seed % 3
   tab = open_with_room_for(3800 * borders + dice.below(1500))
-  for step in 0..30 {
+  for move in 0..30 {
     match dice.below(12) {
-      0..=4 => sow_border(tab, 100.0 + 10.0 * F64(step))
-      5 => hold_still(tab, 0s, x: 100.0 + 10.0 * F64(step))
+      0..=4 => sow_border(tab, 100.0 + 10.0 * F64(move))
+      5 => hold_still(tab, 0s, x: 100.0 + 10.0 * F64(move))
       6 | 7 => tab.press("ctrl+z")
       8 => tab.press("ctrl+shift+z")
       9 => tab.reload()

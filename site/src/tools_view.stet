@@ -32,7 +32,7 @@ pub view ToolsView() {
       <CommandButton command={:undo}><Icon name={icons.undo_2}/>"Undo"</CommandButton>
       <CommandButton command={:redo}><Icon name={icons.redo_2}/>"Redo"</CommandButton>
     </div>
-    <CommandButton command={:clear}><Icon name={icons.shovel}/>"Dig it all up"</CommandButton>
+    <CommandButton command={:dig_up}><Icon name={icons.shovel}/>"Dig it all up"</CommandButton>
     <CommandButton command={:save} class="primary" aria-busy={picture_file.save.running}>
       <Icon name={icons.download}/>
       if picture_file.progress is some(progress) {

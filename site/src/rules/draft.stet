@@ -6,13 +6,13 @@ import ./stroke { Stroke }
 part proofs/draft
 
 // Where the history ends, as it does at the start of a visit, Undo goes on back through the
-// packet's own steps. Meanwhile `retracing` has the packet that it set out from, for Redo.
+// packet's own changes. Meanwhile `retracing` has the packet that it set out from, for Redo.
 pub type Draft { pub readonly packet: Packet, history: History<Packet>, retracing: Packet? }
   claim @history.max_steps == 1000
   claim if @retracing is some(whole) {
     not @history.can_undo()
-      and @packet.steps() < whole.steps()
-      and identical(@packet, whole.after_steps(@packet.steps()))
+      and @packet.change_count() < whole.change_count()
+      and identical(@packet, whole.after_changes(@packet.change_count()))
   }
 
 pub fn Draft.new() -> Draft {
@@ -29,11 +29,11 @@ pub fn Draft.resume(packet: Packet) -> Draft {
   Draft { packet, history: History<Packet>.new(), retracing: none }
 }
 
-pub fn Draft.can_undo(self) -> Bool { @history.can_undo() or @packet.steps() > 0 }
+pub fn Draft.can_undo(self) -> Bool { @history.can_undo() or @packet.change_count() > 0 }
 
 pub fn Draft.can_redo(self) -> Bool { @history.can_redo() or @retracing is not none }
 
-// Begins a step, and forgets what could be redone.
+// Begins a change, and forgets what could be redone.
 fn Draft.record(edit self) {
   @retracing = none
   @history.record(@packet)
@@ -41,19 +41,21 @@ fn Draft.record(edit self) {
 
 pub fn Draft.sow(edit self, take stroke: Frozen<Stroke>) {
   claim @packet.strokes == old @packet.strokes + [stroke] and @packet.dug_up == old @packet.dug_up
-  claim is_one_step_after(self, old self) and not @can_redo()
+  claim is_one_change_after(self, old self) and not @can_redo()
 
   @record()
   @packet.strokes.push(stroke)
   proof keeps_the_past(self, old self)
 }
 
-pub fn Draft.clear(edit self) {
+pub fn Draft.dig_up(edit self) {
   claim @packet.strokes.is_empty()
   claim if old @packet.strokes.is_empty() {
     identical(self, old self)
   } else {
-    @packet.dug_up == old @packet.strokes and is_one_step_after(self, old self) and not @can_redo()
+    @packet.dug_up == old @packet.strokes
+      and is_one_change_after(self, old self)
+      and not @can_redo()
   }
 
   if @packet.strokes.is_empty() { return }
@@ -68,7 +70,7 @@ fn Draft.keep_first(edit self, count: Size) {
   claim if count == old @packet.strokes.size {
     identical(self, old self)
   } else {
-    is_one_step_after(self, old self) and not @can_redo()
+    is_one_change_after(self, old self) and not @can_redo()
   }
 
   if count == @packet.strokes.size { return }
@@ -77,7 +79,7 @@ fn Draft.keep_first(edit self, count: Size) {
   proof keeps_the_past(self, old self)
 }
 
-// Follows a change that was made elsewhere, such as in another tab, by steps that can be undone.
+// Follows what was done elsewhere, such as in another tab, by changes that can be undone.
 pub fn Draft.take_up(edit self, packet: Packet) {
   claim @packet == packet
   claim if packet == old @packet { identical(self, old self) } else { @can_undo() }
@@ -95,7 +97,7 @@ fn Draft.take_up_digging(edit self, dug_up: [Frozen<Stroke>]) {
     @packet = Packet { strokes: @packet.dug_up, dug_up: [] }
   } else {
     @replant(dug_up)
-    @clear()
+    @dig_up()
   }
 }
 
@@ -109,14 +111,14 @@ fn Draft.replant(edit self, strokes: [Frozen<Stroke>]) {
 }
 
 pub fn Draft.undo(edit self) {
-  // What it brings back is claimed by `sow`, `clear`, `redo` and `digging_up_outlasts_the_visit`.
+  // What it brings back is claimed by `sow`, `dig_up`, `redo` and `digging_up_outlasts_the_visit`.
   claim if old @can_undo() { @can_redo() } else { identical(self, old self) }
 
   if @history.can_undo() {
     @history.undo(edit @packet)
-  } else if @packet.steps() > 0 {
+  } else if @packet.change_count() > 0 {
     if @retracing is none { @retracing = @packet }
-    @packet = @packet.after_steps(@packet.steps() - 1)
+    @packet = @packet.after_changes(@packet.change_count() - 1)
   }
 }
 
@@ -125,14 +127,14 @@ pub fn Draft.redo(edit self) {
   claim identical(if old @can_redo() { undone(self) } else { self }, old self)
 
   if @retracing is some(whole) {
-    @packet = whole.after_steps(@packet.steps() + 1)
-    if @packet.steps() == whole.steps() { @retracing = none }
+    @packet = whole.after_changes(@packet.change_count() + 1)
+    if @packet.change_count() == whole.change_count() { @retracing = none }
   } else {
     @history.redo(edit @packet)
   }
 }
 
-// A claim can't edit a draft, so these two take the page's own step on a copy.
+// A claim can't edit a draft, so these two run the page's own Undo and Redo on a copy.
 fn undone(take draft: Draft) -> Draft {
   draft.undo()
   draft
@@ -153,7 +155,7 @@ spec fn after_redos(draft: Draft, count: Int) -> Draft {
 
 // One Undo brings back the earlier packet. Unless the history was full, each further Undo, however
 // many, brings back just what it would have before.
-spec fn is_one_step_after(later: Draft, earlier: Draft) -> Bool {
+spec fn is_one_change_after(later: Draft, earlier: Draft) -> Bool {
   later.can_undo()
     and identical(undone(later).packet, earlier.packet)
     and (is_full(earlier) or every count: Size { undoes_alike(undone(later), earlier, count) })
@@ -174,7 +176,7 @@ pub proof fn redos_take_back_undos(draft: Draft, count: Size) {
 }
 
 // However much was sown after a digging up, the next visit's Undo takes that back a stroke at a
-// time, and then brings back the very strokes that were dug up. `clear` and `sow` claim to keep
+// time, and then brings back the very strokes that were dug up. `dig_up` and `sow` claim to keep
 // those.
 pub proof fn digging_up_outlasts_the_visit(saved: Packet, count: Size) {
   spec reached = after_undos(Draft.resume(saved), count).packet.strokes
@@ -184,10 +186,10 @@ pub proof fn digging_up_outlasts_the_visit(saved: Packet, count: Size) {
     reached == saved.dug_up[..saved.dug_up.size - (count - newer - 1)]
   }
 
-  undos_retrace_the_steps(Draft.resume(saved), count)
+  undos_retrace_the_changes(Draft.resume(saved), count)
 }
 
-// A History doesn't say how many steps it has. It's full if recording another would forget one.
+// A History doesn't say how many changes it has. It's full if recording another would forget one.
 fn is_full(draft: Draft) -> Bool {
   draft.history.can_undo() and recorded(undone(undone(recorded(draft)))) != recorded(undone(draft))
 }

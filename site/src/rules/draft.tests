@@ -1,7 +1,7 @@
 import json
 import ./samples { border_with_pauses, line_through, packet_of }
 
-type Command = sow(pause: u8) | clear | undo | redo
+type Command = sow(pause: u8) | dig_up | undo | redo
 
 test "any run of commands matches a plain list of versions" (commands: List<Command>) {
   var draft = Draft(), versions: List<Packet> = [Packet {}], at = 0
@@ -13,8 +13,8 @@ test "any run of commands matches a plain list of versions" (commands: List<Comm
         draft.sow(stroke)
         next.strokes.push(stroke)
       }
-      :clear => {
-        draft.clear()
+      :dig_up => {
+        draft.dig_up()
         if not next.strokes.is_empty() { next = Packet { dug_up: next.strokes } }
       }
       :undo => draft.undo()
@@ -74,12 +74,12 @@ test "Undo takes back another tab's strokes one by one, and then brings back all
 }
 
 // The claims about long runs leave out a full history, so they rest on this.
-test "the history isn't full until it has 1,000 steps" {
+test "the history isn't full until it has 1,000 changes" {
   var draft = Draft()
   tap = taps(1).strokes[0]
-  for step in 0..1000 {
-    if step % 111 == 0 { expect not is_full(draft) }
-    if step % 2 == 0 { draft.sow(tap) } else { draft.clear() }
+  for change in 0..1000 {
+    if change % 111 == 0 { expect not is_full(draft) }
+    if change % 2 == 0 { draft.sow(tap) } else { draft.dig_up() }
   }
 
   expect is_full(draft) and not is_full(undone(draft))
@@ -110,7 +110,7 @@ fn reloaded(draft: Draft) -> Draft {
 }
 
 // A tab hears nothing until it's switched to, so it may have missed any number of changes.
-type Event = sow(is_first: Bool) | clear | undo | redo | reload | switch_tab
+type Event = sow(is_first: Bool) | dig_up | undo | redo | reload | switch_tab
 
 test "whatever two tabs do, Undo can bring back what was last dug up" (events: List<Event>) {
   choices = taps(2).strokes
@@ -119,7 +119,7 @@ test "whatever two tabs do, Undo can bring back what was last dug up" (events: L
     before = copy draft.packet.strokes
     match event {
       :sow(is_first) => draft.sow(choices[if is_first { 0 } else { 1 }])
-      :clear => draft.clear()
+      :dig_up => draft.dig_up()
       :undo => draft.undo()
       :redo => draft.redo()
       :reload => draft = reloaded(draft)
@@ -131,7 +131,7 @@ test "whatever two tabs do, Undo can bring back what was last dug up" (events: L
 
     // A Redo may redo a digging up, or the other tab's Undo of one.
     is_dug_up = not before.is_empty() and draft.packet == Packet { dug_up: before }
-    if event == :clear and not before.is_empty() { buried = before }
+    if event == :dig_up and not before.is_empty() { buried = before }
     if event == :redo and is_dug_up { buried = before }
     if event is :undo | :redo and buried == draft.packet.strokes { buried = none }
     strokes = buried else continue
@@ -141,9 +141,9 @@ test "whatever two tabs do, Undo can bring back what was last dug up" (events: L
   }
 }
 
-test "what was dug up can be brought back from under more strokes than the history has steps" {
+test "what was dug up can be brought back from under more strokes than the history has changes" {
   var draft = Draft.resume(taps(2))
-  draft.clear()
+  draft.dig_up()
   for stroke in taps(1003).strokes { draft.sow(stroke) }
   for visit in [draft, reloaded(draft)] {
     sizes = versions_of(visit).map(version => version.strokes.size)

@@ -7,20 +7,20 @@ import ./stroke { Stroke }
 // that were last dug up, which are only there for Undo.
 pub data Packet is Json { strokes: List<Frozen<Stroke>> = [], dug_up: List<Frozen<Stroke>> = [] }
 
-// A packet is made in steps: each stroke that was dug up, the digging up, and each stroke since.
-pub fn Packet.steps(self) -> Int { @steps_to_dig_up() + @strokes.size }
+// A packet is made by changes: each stroke that was dug up, the digging up, and each stroke since.
+pub fn Packet.change_count(self) -> Int { @changes_to_dig_up() + @strokes.size }
 
-fn Packet.steps_to_dig_up(self) -> Int {
+fn Packet.changes_to_dig_up(self) -> Int {
   if @dug_up.is_empty() { 0 } else { @dug_up.size + 1 }
 }
 
-// The packet as it was after so many of its steps.
-pub fn Packet.after_steps(self, count: Int) -> Packet {
-  require 0 <= count <= @steps()
-  claim result.steps() == count
+// The packet as it was after so many of its changes.
+pub fn Packet.after_changes(self, count: Int) -> Packet {
+  require 0 <= count <= @change_count()
+  claim result.change_count() == count
 
-  if count < @steps_to_dig_up() { return Packet { strokes: @dug_up[..count], dug_up: [] } }
-  Packet { strokes: @strokes[..count - @steps_to_dig_up()], dug_up: copy @dug_up }
+  if count < @changes_to_dig_up() { return Packet { strokes: @dug_up[..count], dug_up: [] } }
+  Packet { strokes: @strokes[..count - @changes_to_dig_up()], dug_up: copy @dug_up }
 }
 
 // How many of the dug-up strokes, from the first, are in a packet that was kept. It may be from

@@ -1,4 +1,4 @@
-// Why a change leaves all the earlier steps as they were, and where Undo goes with no history.
+// Why a change leaves all the earlier ones as they were, and where Undo goes with no history.
 part of draft
 
 spec fn have_same_past(a: Draft, b: Draft) -> Bool {
@@ -7,7 +7,7 @@ spec fn have_same_past(a: Draft, b: Draft) -> Bool {
 
 proof fn keeps_the_past(later: Draft, earlier: Draft) {
   require identical(later.history, recorded(earlier).history)
-  claim is_one_step_after(later, earlier)
+  claim is_one_change_after(later, earlier)
 
   if not is_full(earlier) {
     prove every count: Size { undoes_alike(undone(later), earlier, count) } by {
@@ -23,10 +23,10 @@ proof fn same_past_undoes_alike(a: Draft, b: Draft, count: Size) {
   if count > 0 { same_past_undoes_alike(undone(a), undone(b), count - 1) }
 }
 
-proof fn undos_retrace_the_steps(draft: Draft, count: Size) {
+proof fn undos_retrace_the_changes(draft: Draft, count: Size) {
   require not draft.history.can_undo()
   claim after_undos(draft, count).packet
-    == draft.packet.after_steps(max(draft.packet.steps() - count, 0))
+    == draft.packet.after_changes(max(draft.packet.change_count() - count, 0))
 
-  if count > 0 { undos_retrace_the_steps(undone(draft), count - 1) }
+  if count > 0 { undos_retrace_the_changes(undone(draft), count - 1) }
 }
