@@ -40,8 +40,10 @@ view Bed() {
     style.top="{100.0 * bed_corner.y / packet_size.y}%"
     style.width="{100.0 * bed_size.x / packet_size.x}%"
     style.height="{100.0 * bed_size.y / packet_size.y}%"
-    on.pointerdown={if event.button == 0 { shower.turn_on(:pointer(event.id), in_bed(event)) }}
-    on.pointermove={shower.move(:pointer(event.id), in_bed(event))}
+    on.pointerdown={
+      if event.button == 0 { shower.turn_on(:pointer(event.id), point_in_bed(event)) }
+    }
+    on.pointermove={shower.move(:pointer(event.id), point_in_bed(event))}
     on.pointerup={shower.turn_off(:pointer(event.id))}
     on.pointercancel={shower.interrupt(:pointer(event.id))}
     on.pointerleave={shower.hang_up()}
@@ -67,4 +69,6 @@ fn take_focus() {
   document.element("div#bed").focus(focus_visible: false, prevent_scroll: true)
 }
 
-fn in_bed(event: PointerEvent) -> Point { Point(event.x, event.y) * (bed_size.x / event.width) }
+fn point_in_bed(event: PointerEvent) -> Point {
+  Point(event.x, event.y) * (bed_size.x / event.width)
+}

@@ -1,4 +1,4 @@
-// The middle canvas, which has the finished strokes.
+// The canvas that has the finished strokes.
 import browser
 import ./art/cel { overlay, pen_of, wiped }
 import ./art/plants { draw_stroke }

@@ -2,7 +2,7 @@
 import browser
 import ./art/cel { wiped }
 import ./art/ink { Pen }
-import ./art/paper { bed_corner, bed_size, in_bed }
+import ./art/paper { bed_corner, bed_size, draw_in_bed }
 import ./art/plants { draw_plant, draw_under_way }
 import ./art/plumbing { Fixture, draw_aim, draw_fixture, draw_water }
 import ./rules/family { Relative }
@@ -66,7 +66,7 @@ pub view SprayLayer(width: Int) {
     is_drawn = @cels.get(plant.relative) is some(cel) and cel.plant == plant
     if not is_drawn or canvas.width != width {
       cel_pen = wiped(canvas, width)
-      in_bed(cel_pen, () => draw_plant(cel_pen, plant))
+      draw_in_bed(cel_pen, () => draw_plant(cel_pen, plant))
       @cels[plant.relative] = Cel { canvas, plant }
     }
 

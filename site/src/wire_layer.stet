@@ -3,7 +3,7 @@ import browser
 import ./art/cel { wiped }
 import ./art/ink { Pen }
 import ./art/brush { path_through }
-import ./art/paper { in_bed }
+import ./art/paper { draw_in_bed }
 import ./rules/family { family_size }
 import ./rules/point { Point }
 import ./rules/wire { Wire }
@@ -16,7 +16,7 @@ pub view WireLayer(width: Int, wire: Wire) {
 
     await next_draw()
     pen = wiped(document.element("canvas#wire"), width)
-    in_bed(pen, () => draw_wire(pen, wire))
+    draw_in_bed(pen, () => draw_wire(pen, wire))
   }
 
   <canvas id="wire" aria-hidden="true"></canvas>

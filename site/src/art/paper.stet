@@ -32,7 +32,7 @@ fn frame(corner: Point, size: Point, margin: F64) -> Text {
 }
 
 // Draws in the bed's own coordinates, and keeps the ink inside it.
-pub fn in_bed(pen: Pen, draw: fn()) {
+pub fn draw_in_bed(pen: Pen, draw: fn()) {
   ink.placed(pen, at: bed_corner, () => {
     pen.clip(Path2D(frame(Point {}, bed_size, 0.0)))
     draw()
@@ -63,7 +63,7 @@ fn draw_boast(pen: Pen, x: F64, first_line: Str, second_line: Str) {
 }
 
 fn draw_empty_bed(pen: Pen) {
-  in_bed(pen, () => {
+  draw_in_bed(pen, () => {
     ink.wash(pen, frame(Point {}, bed_size, 0.0), "#fbf3da")
     draw_sunburst(pen)
   })

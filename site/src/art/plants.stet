@@ -14,7 +14,7 @@ import ./faces { draw_body, draw_face }
 import ./foliage { draw_stem }
 import ./frost { draw_crystal, draw_frozen_bloom, draw_frozen_tip, draw_twigs }
 import ./ink { Pen }
-import ./paper { in_bed }
+import ./paper { draw_in_bed }
 import ./plumbing { draw_bather }
 import ./shoots { draw_shoots }
 import ./steam { draw_steam }
@@ -34,7 +34,7 @@ pub fn draw_stroke(pen: Pen, stroke: Stroke) {
   claim before draw_crystal { draw_face never called }
 
   plants = grow(stroke)
-  in_bed(pen, () => {
+  draw_in_bed(pen, () => {
     stack_plants(pen, plants, plant => draw_plant(pen, plant))
     draw_faces(pen, plants)
   })
@@ -49,7 +49,7 @@ pub fn draw_under_way(pen: Pen, scene: Scene, cels: Map<Relative, HTMLCanvasElem
   claim before draw_crystal { draw_face never called }
   claim before draw_body { draw_face never called }
 
-  in_bed(pen, () => {
+  draw_in_bed(pen, () => {
     stack_plants(pen, scene.plants, plant => overlay(pen, cels[plant.relative]))
     draw_bather(pen, scene.bather())
     draw_faces(pen, scene.plants)

@@ -15,12 +15,6 @@ pub type Draft { pub readonly packet: Packet, history: History<Packet>, retracin
       and identical(@packet, whole.after_changes(@packet.change_count()))
   }
 
-pub fn Draft.new() -> Draft {
-  claim result.packet.strokes.is_empty() and not result.can_undo() and not result.can_redo()
-
-  Draft.resume(Packet {})
-}
-
 // Takes up a saved packet, whose strokes and last digging up can still be undone.
 pub fn Draft.resume(packet: Packet) -> Draft {
   claim result.packet == packet

@@ -4,7 +4,7 @@ import ./samples { border_with_pauses, line_through, packet_of }
 type Command = sow(pause: u8) | dig_up | undo | redo
 
 test "any run of commands matches a plain list of versions" (commands: List<Command>) {
-  var draft = Draft(), versions: List<Packet> = [Packet {}], at = 0
+  var draft = Draft.resume(Packet {}), versions: List<Packet> = [Packet {}], at = 0
   for command in commands {
     var next = copy versions[at]
     match command {
@@ -57,7 +57,7 @@ test "Undo takes back another tab's strokes one by one, and then brings back all
   changes: Changes,
 ) {
   choices = taps(2).strokes
-  var draft = Draft()
+  var draft = Draft.resume(Packet {})
   for picks in changes {
     packet = Packet { strokes: picks.map(is_first => choices[if is_first { 0 } else { 1 }]) }
     before = versions_of(draft)
@@ -75,7 +75,7 @@ test "Undo takes back another tab's strokes one by one, and then brings back all
 
 // The claims about long runs leave out a full history, so they rest on this.
 test "the history isn't full until it has 1,000 changes" {
-  var draft = Draft()
+  var draft = Draft.resume(Packet {})
   tap = taps(1).strokes[0]
   for change in 0..1000 {
     if change % 111 == 0 { expect not is_full(draft) }
@@ -114,7 +114,9 @@ type Event = sow(is_first: Bool) | dig_up | undo | redo | reload | switch_tab
 
 test "whatever two tabs do, Undo can bring back what was last dug up" (events: List<Event>) {
   choices = taps(2).strokes
-  var draft = Draft(), other = Draft(), buried: List<Frozen<Stroke>>? = none
+  var draft = Draft.resume(Packet {})
+  var other = Draft.resume(Packet {})
+  var buried: List<Frozen<Stroke>>? = none
   for event in events {
     before = copy draft.packet.strokes
     match event {

@@ -1,5 +1,5 @@
-// What the hand did: where the shower went, and how long it ran at each place. A stroke holds
-// nothing else, and everything that's drawn or advised is worked out from it.
+// Where the shower went and how long it ran at each place, with the queue, the spacing and any
+// wire that it followed. Everything that's drawn or advised is worked out from these.
 import json { Json }
 import ./family { Queue, family_size }
 import ./point { Point }
