@@ -1,6 +1,7 @@
-import test_tabs { TestColor, css, open_tab }
-import ./helpers/eyes { is_painted }
-import ./helpers/hands { open_packet, sow_border }
+import test_tabs { BrowserTab, TestColor, becomes_true, css, open_tab, wait }
+import ./helpers/downloads { saved_picture }
+import ./helpers/eyes { advice_shown, is_painted, tally_shown, tank_shown }
+import ./helpers/hands { move_to, open_packet, press_at, sow_border }
 
 with test_tabs
 
@@ -25,4 +26,32 @@ test "nothing that someone does at random breaks the page" {
   sow_border(tab, 300.0)
   tab.run_random_steps(40)
   expect tab.count(css(".bather")) == 6
+}
+
+// A real hand wanders, and lets go late.
+fn empty_the_tank(tab: BrowserTab, x: F64, wander: F64, delay: Duration) {
+  press_at(tab, x, 300.0)
+  move_to(tab, x + wander, 300.0 - wander)
+  expect becomes_true(6s, () => tank_shown(tab)[0] == "0 pints")
+  wait(delay)
+  move_to(tab, x, 300.0)
+  tab.pointer_up()
+}
+
+test "the first packet in README.md comes out as it says" {
+  set_time_limit(2m)
+  (wander, delay) = each((0.0, 0s), (25.0, 3s))
+  tab = open_tab("/")
+  tab.set_frame_rate(2)
+  empty_the_tank(tab, 410.0, wander, delay)
+  first = advice_shown(tab)
+  expect first[0] == "For best results, grow Grandmother alone."
+    and first.has("Uncle tolerates cold.")
+  expect tally_shown(tab) == "1 sowing · 240 pints of hot water · 5 cases of frost"
+  tab.click("Send the first to the back")
+  empty_the_tank(tab, 150.0, wander, delay)
+  expect advice_shown(tab)[0] == "For best results, grow the Teenager alone."
+  expect tally_shown(tab) == "2 sowings · 480 pints of hot water · 10 cases of frost"
+  tab.click("Undo")
+  expect advice_shown(tab) == first and not saved_picture(tab).is_empty()
 }
